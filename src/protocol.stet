@@ -1,0 +1,26 @@
+// What workers and dispatchers say to each other.
+//
+// Any message may be lost, late or overtaken. One that carries a job must not be delivered twice,
+// since whoever holds that message holds the job.
+import ./token { Token, WorkerId }
+
+pub type DispatcherId = Size
+pub type JobId = Size
+
+pub data Job {
+  id: JobId,
+  door: DispatcherId,  // the dispatcher that it arrives at, which answers for it
+  arrival: Duration,
+  work: Duration,  // how long it takes to run, which no node looks at
+}
+
+pub type Progress = started | finished
+
+pub type ToWorker = assign(job: Job, token: Token?)  // With no token, the placement is blind.
+
+pub type ToDispatcher =
+  | volunteer(Token)
+  | refuse(Job)  // Its token was void.
+  | report(JobId, Progress)
+
+pub type Message = to_worker(WorkerId, ToWorker) | to_dispatcher(DispatcherId, ToDispatcher)

@@ -1,0 +1,114 @@
+// The rules that a worker follows. It's given an event and the time, and says what to do.
+import random { Rng }
+import ./protocol { Job, JobId, Message, Progress, ToWorker }
+import ./token { Issuer, Token, WorkerId }
+
+pub data Config {
+  dispatchers: Size,
+  // An idle worker replaces its token this often, in case it was lost. With none, it never
+  // volunteers.
+  lease: Duration?,
+}
+
+pub type Event =
+  | receive(ToWorker)
+  | done(JobId)
+  | wake
+  | boot  // The worker starts, or restarts with nothing but its count of boots.
+
+pub type Action =
+  | send(Message)
+  | run(Job)           // Answer with `done`.
+  | wake_at(Duration)  // Answer with `wake`.
+
+pub type Worker {
+  id: WorkerId,
+  config: Config,
+  rng: Rng,
+  pub readonly issuer: Issuer = Issuer(),
+  renew_at: Duration = 0s,
+  pub readonly running: Job? = none,
+  pub readonly queue: Deque<Job> = Deque(),
+}
+  // A worker never idles with a job in its queue.
+  claim @running is not none or @queue.is_empty()
+  // No token can claim a busy worker.
+  claim @running is none or not @issuer.is_open
+
+pub fn Worker.new(id: WorkerId, config: Config, rng: Rng) -> Worker { Worker { id, config, rng } }
+
+pub fn Worker.handle(edit self, now: Duration, event: Event) -> List<Action> {
+  // A job with a token starts at once if the token is this worker's newest, and is still open.
+  // Otherwise it goes back to its dispatcher.
+  claim if event is :receive(:assign(job, some(token))) {
+    if token.worker == @id and old @issuer.is_open and (old @issuer.issued).last() == token.number {
+      @running == job
+        and result.has(:run(job))
+        and @issuer.honored == old @issuer.honored + [token.number]
+    } else {
+      result == [:send(:to_dispatcher(job.door, :refuse(job)))]
+        and @running == old @running
+        and @queue.items() == (old @queue).items()
+    }
+  }
+
+  // Not even a restart wipes the history that the Issuer's claims are about.
+  claim (old @issuer.honored).is_prefix_of(@issuer.honored)
+  claim (old @issuer.issued).is_prefix_of(@issuer.issued)
+
+  match event {
+    :receive(:assign(job, some(token))) => {
+      if token.worker == @id and @issuer.honor(token.number) { return @start(job) }
+      [:send(:to_dispatcher(job.door, :refuse(job)))]
+    }
+    :receive(:assign(job, none)) => {
+      if @running is none { return @start(job) }
+      @queue.push_back(job)
+      []
+    }
+    :done(id) => @finish(now, id)
+    :wake => if @running is none and now >= @renew_at { @volunteer(now) } else { [] }
+    :boot => {
+      @issuer.reboot()
+      @queue.clear()
+      @running = none
+      @volunteer(now)
+    }
+  }
+}
+
+fn Worker.start(edit self, job: Job) -> List<Action> {
+  @issuer.withdraw()
+  @running = job
+  [:run(job), report(job, :started)]
+}
+
+fn Worker.finish(edit self, now: Duration, id: JobId) -> List<Action> {
+  // A `done` for any other job is left over from before a restart.
+  job = @running else return []
+  if job.id != id { return [] }
+
+  var actions: List<Action> = [report(job, :finished)]
+  if @queue.pop_front() is some(next) {
+    actions += @start(next)
+  } else {
+    @running = none
+    actions += @volunteer(now)
+  }
+
+  actions
+}
+
+fn Worker.volunteer(edit self, now: Duration) -> List<Action> {
+  require @running is none
+
+  lease = @config.lease else return []
+  @renew_at = now + lease
+  token = Token { worker: @id, number: @issuer.issue(), expires: @renew_at }
+  holder = @rng.below(@config.dispatchers)
+  [:send(:to_dispatcher(holder, :volunteer(token))), :wake_at(@renew_at)]
+}
+
+fn report(job: Job, progress: Progress) -> Action {
+  :send(:to_dispatcher(job.door, :report(job.id, progress)))
+}
