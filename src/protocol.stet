@@ -14,7 +14,7 @@ pub data Job {
   work: Duration,  // how long it takes to run, which no node looks at
 }
 
-pub type Progress = started | finished
+pub type Progress = waiting | started | finished
 
 pub type ToWorker = assign(job: Job, token: Token?)  // With no token, the placement is blind.
 
