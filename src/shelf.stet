@@ -21,6 +21,12 @@ pub spec fn Shelf.has_available(self, now: Duration) -> Bool {
   any _, token in @tokens { token.expires > now }
 }
 
+pub fn Shelf.can_supply(self, now: Duration) -> Bool {
+  claim result == @has_available(now)
+
+  @by_expiry.last()?.key is some((expires, _)) and expires > now
+}
+
 // Of two tokens from one worker, the newer stays, whichever came first.
 pub fn Shelf.add(edit self, token: Token) {
   claim if (old @tokens).get(token.worker) is some(held)
