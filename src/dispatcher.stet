@@ -7,7 +7,10 @@ import ./token { Token }
 
 pub data Config {
   workers: Size,
-  patience: Duration,  // how long a job is held for a token before it's placed blindly
+  dispatchers: Size,
+  patience: Duration,        // how long a job is held for a token before it's placed blindly
+  peers_to_ask: Size,        // for each job that finds no token
+  traffic_window: Duration,  // how long a job counts as recent
 }
 
 pub type Event = arrive(Job) | receive(ToDispatcher) | wake
@@ -25,6 +28,7 @@ pub type Dispatcher {
   pub readonly shelf: Shelf = Shelf(),
   pub readonly ledger: Ledger = Ledger(),
   pub readonly held: Deque<Held> = Deque(),
+  arrivals: Deque<Duration> = Deque(),  // when the recent jobs came
 }
 
 pub fn Dispatcher.new(id: DispatcherId, config: Config, rng: Rng) -> Dispatcher {
@@ -39,10 +43,16 @@ pub spec fn Action.spends(self, token: Token) -> Bool {
     and worker == token.worker
 }
 
-pub spec fn Event.voids(self, token: Token) -> Bool {
-  self is :receive(:volunteer(other))
-    and other.worker == token.worker
-    and other.number.is_newer_than(token.number)
+pub spec fn Action.lends(self, token: Token) -> Bool {
+  self is :send(:to_dispatcher(_, :lend(tokens))) and tokens.has(token)
+}
+
+pub spec fn brings_newer(message: ToDispatcher, token: Token) -> Bool {
+  match message {
+    :volunteer(other) => other.voids(token)
+    :lend(others) => others.any(other => other.voids(token))
+    else => false
+  }
 }
 
 pub fn Dispatcher.handle(edit self, now: Duration, event: Event) -> List<Action> {
@@ -51,18 +61,21 @@ pub fn Dispatcher.handle(edit self, now: Duration, event: Event) -> List<Action>
     @held.is_empty() and every action in result { not action.is_blind() }
   }
 
-  // Nor is that achieved by throwing tokens away: one that goes is spent, or gives way to a newer.
+  // Nor is that achieved by throwing tokens away: one that goes is spent, lent, expired or void.
   claim every worker, token in old @shelf.tokens {
     @shelf.tokens.get(worker) == token
-      or event.voids(token)
-      or result.any(action => action.spends(token))
+      or token.expires <= now
+      or (event is :receive(message) and brings_newer(message, token))
+      or result.any(action => action.spends(token) or action.lends(token))
   }
 
   claim if event is :arrive(job) { @ledger.open.get(job.id) == :waiting }
 
-  var actions: List<Action> = match event {
+  @forget_old_arrivals(now)
+  actions: List<Action> = match event {
     :arrive(job) => {
       @ledger.accept(job.id)
+      @arrivals.push_back(now)
       @hold(now, job)
     }
     :receive(message) => @receive(now, message)
@@ -73,8 +86,18 @@ pub fn Dispatcher.handle(edit self, now: Duration, event: Event) -> List<Action>
 }
 
 fn Dispatcher.receive(edit self, now: Duration, message: ToDispatcher) -> List<Action> {
+  claim every action in result { not action.is_blind() }
+  claim every worker, token in old @shelf.tokens {
+    @shelf.tokens.get(worker) == token
+      or token.expires <= now
+      or brings_newer(message, token)
+      or result.any(action => action.lends(token))
+  }
+
   match message {
     :volunteer(token) => @shelf.add(token)
+    :borrow(borrower, traffic) => return @lend(now, borrower, traffic)
+    :lend(tokens) => for token in tokens { @shelf.add(token) }
     :refuse(job) => {
       @ledger.hear(job.id, :waiting)
       return @hold(now, job)
@@ -85,12 +108,48 @@ fn Dispatcher.receive(edit self, now: Duration, message: ToDispatcher) -> List<A
   []
 }
 
-// Puts the job in line for a token.
+// Puts the job in line for a token, and asks peers for some if there's none here.
 fn Dispatcher.hold(edit self, now: Duration, job: Job) -> List<Action> {
+  claim every action in result { not action.is_blind() }
+
   until = now + @config.patience
   @held.push_back(Held { job, until })
   if @shelf.can_supply(now) or until <= now { return [] }
-  [:wake_at(until)]
+
+  var actions: List<Action> = [:wake_at(until)]
+  for peer in @pick_peers() {
+    actions.push(:send(:to_dispatcher(peer, :borrow(@id, @arrivals.size))))
+  }
+
+  actions
+}
+
+fn Dispatcher.pick_peers(edit self) -> Set<DispatcherId> {
+  var peers = Set<DispatcherId>()
+  while peers.size < min(@config.peers_to_ask, @config.dispatchers - 1) {
+    peer = @rng.below(@config.dispatchers)
+    if peer != @id { peers.add(peer) }
+  }
+
+  peers
+}
+
+// Silence means no, since the borrower has to cope with a lost answer anyway.
+fn Dispatcher.lend(
+  edit self,
+  now: Duration,
+  borrower: DispatcherId,
+  traffic: Size,
+) -> List<Action> {
+  is_quieter = @arrivals.size < traffic
+  if not is_quieter or not @shelf.can_supply(now) { return [] }
+  [:send(:to_dispatcher(borrower, :lend(@shelf.pop_half(now))))]
+}
+
+fn Dispatcher.forget_old_arrivals(edit self, now: Duration) {
+  while @arrivals.first() is some(oldest) and oldest + @config.traffic_window <= now {
+    @arrivals.pop_front()
+  }
 }
 
 // Every job leaves through here, after every event.

@@ -20,6 +20,8 @@ pub type ToWorker = assign(job: Job, token: Token?)  // With no token, the place
 
 pub type ToDispatcher =
   | volunteer(Token)
+  | borrow(borrower: DispatcherId, traffic: Size)  // `traffic` is its count of recent jobs.
+  | lend(List<Token>)
   | refuse(Job)  // Its token was void.
   | report(JobId, Progress)
 

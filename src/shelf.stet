@@ -68,7 +68,7 @@ pub fn Shelf.pop_freshest(edit self, now: Duration) -> Token? {
   @tokens.swap_remove(worker)
 }
 
-pub fn Shelf.drop_expired(edit self, now: Duration) {
+fn Shelf.drop_expired(edit self, now: Duration) {
   claim every worker, token in old @tokens { token.expires <= now or @tokens.get(worker) == token }
   claim every worker, token in @tokens {
     token.expires > now and (old @tokens).get(worker) == token
@@ -78,4 +78,24 @@ pub fn Shelf.drop_expired(edit self, now: Duration) {
     _ = @by_expiry.remove((expires, worker))
     _ = @tokens.swap_remove(worker)
   }
+}
+
+// Removes half of the unexpired tokens, rounded up.
+pub fn Shelf.pop_half(edit self, now: Duration) -> List<Token> {
+  // No token is both lent and kept, and no unexpired one goes missing.
+  claim every token in result {
+    (old @tokens).get(token.worker) == token and not @tokens.has(token.worker)
+  }
+
+  claim every worker, token in old @tokens {
+    token.expires <= now or @tokens.get(worker) == token or result.has(token)
+  }
+
+  @drop_expired(now)
+  var half = List<Token>()
+  while half.size < @tokens.size {
+    half.push(@pop_freshest(now) else panic("the expired tokens have been dropped"))
+  }
+
+  half
 }

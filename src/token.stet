@@ -13,6 +13,10 @@ pub fn Number.is_newer_than(self, other: Number) -> Bool {
 // dispatchers a wasted trip: whether a token is good depends on its number, and on no clock.
 pub data Token { worker: WorkerId, number: Number, expires: Duration }
 
+pub spec fn Token.voids(self, other: Token) -> Bool {
+  @worker == other.worker and @number.is_newer_than(other.number)
+}
+
 // Numbers one worker's tokens, and decides which of them may claim it.
 pub type Issuer {
   latest: Number = Number { boot: 0, serial: 0 },
