@@ -1,7 +1,8 @@
 // The rules that a dispatcher follows. It's given an event and the time, and says what to do.
 import random { Rng }
+import ./follow_up { FollowUps, Timing }
 import ./ledger { Ledger }
-import ./protocol { DispatcherId, Job, Message, ToDispatcher }
+import ./protocol { DispatcherId, Job, JobId, Message, ToDispatcher }
 import ./shelf { Shelf }
 import ./token { Token }
 
@@ -11,13 +12,20 @@ pub data Config {
   patience: Duration,        // how long a job is held for a token before it's placed blindly
   peers_to_ask: Size,        // for each job that finds no token
   traffic_window: Duration,  // how long a job counts as recent
+  follow_up: Timing,
 }
 
-pub type Event = arrive(Job) | receive(ToDispatcher) | wake
+pub type Event =
+  | arrive(Job)
+  | receive(ToDispatcher)
+  | wake
+  | check(JobId)
+  | boot  // It restarts with its records of jobs, which are durable, but no tokens or timers.
 
 pub type Action =
   | send(Message)
-  | wake_at(Duration)  // Answer with `wake`.
+  | wake_at(Duration)          // Answer with `wake`.
+  | check_at(Duration, JobId)  // Answer with `check`.
 
 pub data Held { job: Job, until: Duration }
 
@@ -28,11 +36,12 @@ pub type Dispatcher {
   pub readonly shelf: Shelf = Shelf(),
   pub readonly ledger: Ledger = Ledger(),
   pub readonly held: Deque<Held> = Deque(),
+  follow_ups: FollowUps,
   arrivals: Deque<Duration> = Deque(),  // when the recent jobs came
 }
 
 pub fn Dispatcher.new(id: DispatcherId, config: Config, rng: Rng) -> Dispatcher {
-  Dispatcher { id, config, rng }
+  Dispatcher { id, config, rng, follow_ups: FollowUps(config.follow_up) }
 }
 
 pub spec fn Action.is_blind(self) -> Bool { self is :send(:to_worker(_, :assign(_, none))) }
@@ -61,15 +70,22 @@ pub fn Dispatcher.handle(edit self, now: Duration, event: Event) -> List<Action>
     @held.is_empty() and every action in result { not action.is_blind() }
   }
 
-  // Nor is that achieved by throwing tokens away: one that goes is spent, lent, expired or void.
+  // Nor is that achieved by throwing tokens away: short of a restart, one that goes is spent, lent,
+  // expired or void.
   claim every worker, token in old @shelf.tokens {
     @shelf.tokens.get(worker) == token
       or token.expires <= now
+      or event is :boot
       or (event is :receive(message) and brings_newer(message, token))
       or result.any(action => action.spends(token) or action.lends(token))
   }
 
+  // A job enters the ledger as it arrives, and stays there until it's reported finished.
+  claim @ledger.accepted == old @ledger.accepted + (if event is :arrive(_) { 1 } else { 0 })
   claim if event is :arrive(job) { @ledger.open.get(job.id) == :waiting }
+  claim every id, _ in old @ledger.open {
+    @ledger.open.has(id) or event == :receive(:report(id, :finished))
+  }
 
   @forget_old_arrivals(now)
   actions: List<Action> = match event {
@@ -80,6 +96,8 @@ pub fn Dispatcher.handle(edit self, now: Duration, event: Event) -> List<Action>
     }
     :receive(message) => @receive(now, message)
     :wake => []
+    :check(id) => @check(now, id)
+    :boot => @recover(now)
   }
 
   actions + @place_held_jobs(now)
@@ -100,9 +118,13 @@ fn Dispatcher.receive(edit self, now: Duration, message: ToDispatcher) -> List<A
     :lend(tokens) => for token in tokens { @shelf.add(token) }
     :refuse(job) => {
       @ledger.hear(job.id, :waiting)
+      @follow_ups.stop(job.id)
       return @hold(now, job)
     }
-    :report(id, progress) => @ledger.hear(id, progress)
+    :report(id, progress) => {
+      @ledger.hear(id, progress)
+      if progress == :finished { @follow_ups.stop(id) } else { @follow_ups.hear(id) }
+    }
   }
 
   []
@@ -152,6 +174,33 @@ fn Dispatcher.forget_old_arrivals(edit self, now: Duration) {
   }
 }
 
+fn Dispatcher.check(edit self, now: Duration, id: JobId) -> List<Action> {
+  claim every action in result { not action.is_blind() }
+
+  check = @follow_ups.check(now, id) else return []
+  var actions: List<Action> = [:check_at(check.next, id)]
+  match check.step {
+    :ask(worker) => actions.push(:send(:to_worker(worker, :inquire(id, @id))))
+    :doubt => @ledger.doubt(id)
+    :rest => {}
+  }
+
+  actions
+}
+
+// It may have missed news while it was down, so it asks after every job that it had sent.
+fn Dispatcher.recover(edit self, now: Duration) -> List<Action> {
+  claim every action in result { not action.is_blind() }
+  claim @ledger.accepted == old @ledger.accepted
+  claim every id, _ in old @ledger.open { @ledger.open.has(id) }
+
+  @shelf = Shelf()
+  @arrivals.clear()
+  var actions = @held.map(held => Action.wake_at(max(held.until, now)))
+  for id in @follow_ups.hasten_all(now) { actions += @check(now, id) }
+  actions
+}
+
 // Every job leaves through here, after every event.
 fn Dispatcher.place_held_jobs(edit self, now: Duration) -> List<Action> {
   claim if @shelf.has_available(now) {
@@ -168,6 +217,7 @@ fn Dispatcher.place_held_jobs(edit self, now: Duration) -> List<Action> {
     if token is none and now < until { break }
     worker = token?.worker else @rng.below(@config.workers)
     actions.push(:send(:to_worker(worker, :assign(job, token))))
+    actions.push(:check_at(@follow_ups.start(now, job.id, worker), job.id))
     @held.pop_front()
   }
 

@@ -8,11 +8,17 @@ const config = Config {
   patience: 2s,
   peers_to_ask: 0,
   traffic_window: 10s,
+  follow_up: Timing { first_inquiry: 10s, answer_time: 1s },
+}
+
+// Leaves out the timers for follow-ups, which the tests of placement aren't about.
+fn Dispatcher.react(edit self, now: Duration, event: Event) -> List<Action> {
+  @handle(now, event).filter(action => action is not :check_at(_, _))
 }
 
 fn holding(tokens: [Token], settings: Config = config) -> Dispatcher {
   var dispatcher = Dispatcher(0, settings, random.new(1))
-  for token in tokens { _ = dispatcher.handle(0s, :receive(:volunteer(token))) }
+  for token in tokens { _ = dispatcher.react(0s, :receive(:volunteer(token))) }
   dispatcher
 }
 
@@ -23,31 +29,30 @@ fn placement(id: JobId, token: Token?) -> Action {
 
 test "tokens are spent first, each once" {
   var dispatcher = holding([token_of(5)], Config { ..config, patience: 0s })
-  expect dispatcher.handle(0s, :arrive(job(1))) == [placement(1, token_of(5))]
-  expect dispatcher.handle(0s, :arrive(job(2))) == [placement(2, none)]
+  expect dispatcher.react(0s, :arrive(job(1))) == [placement(1, token_of(5))]
+  expect dispatcher.react(0s, :arrive(job(2))) == [placement(2, none)]
 }
 
 test "a token that comes in time goes to the job that has been held longest" {
   var dispatcher = holding([])
-  expect dispatcher.handle(0s, :arrive(job(1))) == [:wake_at(2s)]
-  expect dispatcher.handle(1s, :arrive(job(2))) == [:wake_at(3s)]
-  expect dispatcher.handle(2s, :receive(:volunteer(token_of(5)))) == [placement(1, token_of(5))]
-  expect dispatcher.handle(2s, :wake).is_empty()
-  expect dispatcher.handle(3s, :wake) == [placement(2, none)]
+  expect dispatcher.react(0s, :arrive(job(1))) == [:wake_at(2s)]
+  expect dispatcher.react(1s, :arrive(job(2))) == [:wake_at(3s)]
+  expect dispatcher.react(2s, :receive(:volunteer(token_of(5)))) == [placement(1, token_of(5))]
+  expect dispatcher.react(2s, :wake).is_empty()
+  expect dispatcher.react(3s, :wake) == [placement(2, none)]
 }
 
 test "an expired token isn't spent" {
   var dispatcher = holding([token_of(5, expires: 1s)])
-  expect dispatcher.handle(1s, :arrive(job(1))) == [:wake_at(3s)]
+  expect dispatcher.react(1s, :arrive(job(1))) == [:wake_at(3s)]
 }
 
 test "a refused job gets the next token, and is counted once" {
   var dispatcher = holding([token_of(5, expires: 1m), token_of(6)])
-  expect dispatcher.handle(0s, :arrive(job(1))) == [placement(1, token_of(6))]
-  expect dispatcher.handle(0s, :receive(:refuse(job(1))))
-    == [placement(1, token_of(5, expires: 1m))]
+  expect dispatcher.react(0s, :arrive(job(1))) == [placement(1, token_of(6))]
+  expect dispatcher.react(0s, :receive(:refuse(job(1)))) == [placement(1, token_of(5, expires: 1m))]
   expect dispatcher.ledger.counts() == Counts { accepted: 1, waiting: 1 }
-  _ = dispatcher.handle(1s, :receive(:report(1, :finished)))
+  _ = dispatcher.react(1s, :receive(:report(1, :finished)))
   expect dispatcher.ledger.counts() == Counts { accepted: 1, finished: 1 }
 }
 
@@ -60,13 +65,13 @@ fn requests_in(actions: [Action]) -> List<(DispatcherId, Size)> {
 
 test "a job that finds no token asks each peer at most once, and never its own dispatcher" {
   var dispatcher = holding([token_of(5)], Config { ..config, peers_to_ask: each(3, 99) })
-  expect requests_in(dispatcher.handle(0s, :arrive(job(1)))).is_empty()
-  expect requests_in(dispatcher.handle(0s, :arrive(job(2)))).sorted() == [(1, 2), (2, 2), (3, 2)]
+  expect requests_in(dispatcher.react(0s, :arrive(job(1)))).is_empty()
+  expect requests_in(dispatcher.react(0s, :arrive(job(2)))).sorted() == [(1, 2), (2, 2), (3, 2)]
 }
 
 test "a lone dispatcher has nobody to ask" {
   var dispatcher = holding([], Config { ..config, dispatchers: 1, peers_to_ask: 2 })
-  expect dispatcher.handle(0s, :arrive(job(1))) == [:wake_at(2s)]
+  expect dispatcher.react(0s, :arrive(job(1))) == [:wake_at(2s)]
 }
 
 test "a quieter peer lends half of its tokens, down to the last" {
@@ -87,8 +92,53 @@ test "a peer that's just as busy lends nothing, until its traffic dies down" {
 
 test "a loan serves the held jobs, and the rest is kept for later" {
   var dispatcher = holding([])
-  _ = dispatcher.handle(0s, :arrive(job(1)))
-  expect dispatcher.handle(1s, :receive(:lend([token_of(5), token_of(6)])))
+  _ = dispatcher.react(0s, :arrive(job(1)))
+  expect dispatcher.react(1s, :receive(:lend([token_of(5), token_of(6)])))
     == [placement(1, token_of(6))]
-  expect dispatcher.handle(1s, :arrive(job(2))) == [placement(2, token_of(5))]
+  expect dispatcher.react(1s, :arrive(job(2))) == [placement(2, token_of(5))]
+}
+
+// Has sent job 1 to worker 5 at 0s.
+fn after_placing() -> Dispatcher {
+  var dispatcher = holding([token_of(4), token_of(5)])
+  expect dispatcher.handle(0s, :arrive(job(1))) == [placement(1, token_of(5)), :check_at(10s, 1)]
+  dispatcher
+}
+
+const inquiry: Action = :send(:to_worker(5, :inquire(1, 0)))
+
+test "a job whose worker answers isn't doubted, and is asked after less and less" {
+  var dispatcher = after_placing()
+  for (asked, next) in [(10s, 22s), (22s, 46s)] {
+    expect dispatcher.handle(asked - 1s, :check(1)).is_empty()
+    expect dispatcher.handle(asked, :check(1)) == [:check_at(asked + 1s, 1), inquiry]
+    _ = dispatcher.handle(asked, :receive(:report(1, :started)))
+    expect dispatcher.handle(asked + 1s, :check(1)) == [:check_at(next, 1)]
+    expect dispatcher.ledger.counts() == Counts { accepted: 1, running: 1 }
+  }
+}
+
+test "silence puts a job in doubt without sending it again, and late news settles it" {
+  var dispatcher = after_placing()
+  _ = dispatcher.handle(10s, :check(1))
+  expect dispatcher.handle(11s, :check(1)) == [:check_at(22s, 1)]
+  expect dispatcher.ledger.counts() == Counts { accepted: 1, in_doubt: 1 }
+  _ = dispatcher.handle(12s, :receive(:report(1, :finished)))
+  expect dispatcher.ledger.counts() == Counts { accepted: 1, finished: 1 }
+  expect dispatcher.handle(22s, :check(1)).is_empty()
+}
+
+test "a restart loses the tokens, and asks after the jobs that were sent" {
+  var dispatcher = after_placing()
+  expect dispatcher.handle(3s, :boot) == [:check_at(4s, 1), inquiry]
+  expect dispatcher.shelf.tokens.is_empty()
+  _ = dispatcher.handle(4s, :check(1))
+  expect dispatcher.ledger.counts() == Counts { accepted: 1, in_doubt: 1 }
+}
+
+test "a held job survives a restart" {
+  var dispatcher = holding([])
+  _ = dispatcher.handle(0s, :arrive(job(1)))
+  expect dispatcher.handle(1s, :boot) == [:wake_at(2s)]
+  expect dispatcher.handle(5s, :boot).has(placement(1, none))
 }

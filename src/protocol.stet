@@ -16,7 +16,9 @@ pub data Job {
 
 pub type Progress = waiting | started | finished
 
-pub type ToWorker = assign(job: Job, token: Token?)  // With no token, the placement is blind.
+pub type ToWorker =
+  | assign(job: Job, token: Token?)           // With no token, the placement is blind.
+  | inquire(job: JobId, asker: DispatcherId)  // A worker that doesn't have the job says nothing.
 
 pub type ToDispatcher =
   | volunteer(Token)

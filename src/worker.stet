@@ -1,6 +1,6 @@
 // The rules that a worker follows. It's given an event and the time, and says what to do.
 import random { Rng }
-import ./protocol { Job, JobId, Message, Progress, ToWorker }
+import ./protocol { DispatcherId, Job, JobId, Message, Progress, ToWorker }
 import ./token { Issuer, Token, WorkerId }
 
 pub data Config {
@@ -29,6 +29,7 @@ pub type Worker {
   renew_at: Duration = 0s,
   pub readonly running: Job? = none,
   pub readonly queue: Deque<Job> = Deque(),
+  queued_ids: Set<JobId> = Set(),
 }
   // A worker never idles with a job in its queue.
   claim @running is not none or @queue.is_empty()
@@ -64,13 +65,16 @@ pub fn Worker.handle(edit self, now: Duration, event: Event) -> List<Action> {
     :receive(:assign(job, none)) => {
       if @running is none { return @start(job) }
       @queue.push_back(job)
+      @queued_ids.add(job.id)
       []
     }
+    :receive(:inquire(id, asker)) => @answer(id, asker)
     :done(id) => @finish(now, id)
     :wake => if @running is none and now >= @renew_at { @volunteer(now) } else { [] }
     :boot => {
       @issuer.reboot()
       @queue.clear()
+      @queued_ids.clear()
       @running = none
       @volunteer(now)
     }
@@ -90,6 +94,7 @@ fn Worker.finish(edit self, now: Duration, id: JobId) -> List<Action> {
 
   var actions: List<Action> = [report(job, :finished)]
   if @queue.pop_front() is some(next) {
+    @queued_ids.swap_remove(next.id)
     actions += @start(next)
   } else {
     @running = none
@@ -107,6 +112,12 @@ fn Worker.volunteer(edit self, now: Duration) -> List<Action> {
   token = Token { worker: @id, number: @issuer.issue(), expires: @renew_at }
   holder = @rng.below(@config.dispatchers)
   [:send(:to_dispatcher(holder, :volunteer(token))), :wake_at(@renew_at)]
+}
+
+fn Worker.answer(self, id: JobId, asker: DispatcherId) -> List<Action> {
+  is_running = @running?.id == id
+  if not is_running and not @queued_ids.has(id) { return [] }
+  [:send(:to_dispatcher(asker, :report(id, if is_running { :started } else { :waiting })))]
 }
 
 fn report(job: Job, progress: Progress) -> Action {

@@ -84,3 +84,14 @@ test "a worker with no lease doesn't volunteer" {
   var worker = new_worker(lease: none)
   expect worker.handle(0s, :boot).is_empty()
 }
+
+test "a worker answers for the jobs that it has, and no others" {
+  var worker = new_worker()
+  for id in 1..=4 { _ = worker.assign(id, none) }
+  for id in 1..=2 { _ = worker.handle(1s, :done(id)) }
+  expect worker.handle(1s, :receive(:inquire(2, 0))).is_empty()
+  expect worker.handle(1s, :receive(:inquire(3, 0))) == [report(job(3), :started)]
+  expect worker.handle(1s, :receive(:inquire(4, 0))) == [report(job(4), :waiting)]
+  _ = worker.handle(2s, :boot)
+  expect worker.handle(2s, :receive(:inquire(each(3, 4), 0))).is_empty()
+}
