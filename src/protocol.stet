@@ -28,3 +28,11 @@ pub type ToDispatcher =
   | report(JobId, Progress)
 
 pub type Message = to_worker(WorkerId, ToWorker) | to_dispatcher(DispatcherId, ToDispatcher)
+
+// The job that would be lost with this message.
+pub fn Message.job(self) -> Job? {
+  match self {
+    :to_worker(_, :assign(job, _)) | :to_dispatcher(_, :refuse(job)) => job
+    else => none
+  }
+}

@@ -1,0 +1,27 @@
+import ./samples { job, token_of }
+
+fn fates(config: Config, message: Message) -> List<Fate> {
+  var network = Network(config, random.new(1))
+  List.filled_by(10_000, _ => network.carry(message))
+}
+
+const faulty = Config { latency: 1ms, token_loss: 20, token_duplicates: 50, job_loss: 5 }
+
+test "tokens are lost and duplicated at the given rates" {
+  seen = fates(faulty, :to_dispatcher(0, each(:volunteer(token_of(1)), :borrow(1, 1), :lend([]))))
+  expect 1850 < seen.count(fate => fate is :lost) < 2150
+  expect 3850 < seen.count(fate => fate is :twice(_, _)) < 4150
+}
+
+test "jobs are lost at their own rate, and never duplicated" {
+  message: Message = each(:to_worker(0, :assign(job(1), none)), :to_dispatcher(0, :refuse(job(1))))
+  seen = fates(faulty, message)
+  expect 400 < seen.count(fate => fate is :lost) < 600
+  expect not seen.any(fate => fate is :twice(_, _))
+}
+
+test "delays range from half the latency to one and a half times it" {
+  seen = fates(Config { latency: 10us }, :to_worker(0, :inquire(1, 0)))
+  delays = seen.filter_map(fate => if fate is :once(delay) { delay } else { none })
+  expect delays.size == seen.size and delays.min() == 5us and delays.max() == 15us
+}
