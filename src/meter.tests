@@ -1,0 +1,36 @@
+import ./samples { job }
+
+fn waits_of(seconds: [Int]) -> Waits? {
+  var meter = Meter()
+  meter.advance(1h)
+  for id, wait in seconds {
+    waiting = Job { ..job(id), arrival: 1h - 1s * wait }
+    meter.accept(waiting)
+    meter.start(waiting)
+  }
+
+  meter.waits()
+}
+
+expect waits_of([]) is none
+expect waits_of([7]) == Waits { mean: 7s, median: 7s, p95: 7s, p99: 7s, longest: 7s }
+
+expect waits_of(List.filled_by(200, i => 200 - i))
+  == Waits { mean: 100.5s, median: 100s, p95: 190s, p99: 198s, longest: 200s }
+
+test "idleness is unused only as far as there are jobs to fill it" {
+  var meter = Meter()
+  meter.idle_workers = 2
+  meter.advance(1s)
+  expect meter.idleness == Idleness { total: 2, unused: 0 }
+
+  for id in 0..3 { meter.accept(job(id)) }
+  meter.advance(2s)
+  expect meter.idleness == Idleness { total: 4, unused: 2 }
+
+  meter.start(job(0))
+  meter.lose(job(1))
+  meter.advance(3s)
+  expect meter.idleness == Idleness { total: 6, unused: 3 }
+  expect meter.lost_jobs == 1
+}
