@@ -70,3 +70,15 @@ pub fn Ledger.counts(self) -> Counts {
     in_doubt: statuses.count(status => status == :in_doubt),
   }
 }
+
+pub fn total(parts: [Counts]) -> Counts {
+  claim if parts.all(part => part.add_up()) { result.add_up() }
+
+  Counts {
+    accepted: parts.sum(part => part.accepted),
+    waiting: parts.sum(part => part.waiting),
+    running: parts.sum(part => part.running),
+    finished: parts.sum(part => part.finished),
+    in_doubt: parts.sum(part => part.in_doubt),
+  }
+}

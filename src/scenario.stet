@@ -1,0 +1,73 @@
+// What to simulate, and how that sets up each part.
+import ./dispatcher
+import ./follow_up
+import ./network { Percent }
+import ./traffic
+import ./worker
+
+pub table Policy | volunteers: Bool | borrows: Bool {
+  random         | false            | false
+  tokens         | true             | false
+  trading        | true             | true
+}
+
+pub type NodeCount = Size where it >= 1, "must be at least 1"
+pub type Span = Duration where it > 0s, "must be longer than zero"
+pub type Amount = F64 where 0 <= it <= F64.max_value(), "must be zero or more"
+
+pub data Scenario {
+  workers: NodeCount = 500,       // how many workers there are
+  dispatchers: NodeCount = 36,    // how many dispatchers there are
+  duration: Span = 60s,           // how long to simulate
+  job_time: Span = 100ms,         // how long a job runs, on average
+  load: Amount = 85,              // the work that comes, as a share of what the workers can do
+  skew: Amount = 1,               // how uneven the traffic is, as a Zipf exponent: 0 is even
+  latency: Span = 500us,          // how long a message takes, give or take half
+  token_loss: Percent = 5,        // messages about tokens that are lost
+  token_duplicates: Percent = 1,  // messages about tokens that come twice
+  job_loss: Percent = 0.01,       // jobs, and messages about them, that are lost
+  peers: Size = 3,                // how many peers a dispatcher asks when a job finds no token
+  lease: Span? = none,            // how often an idle worker replaces its token
+  seed: Int = 1,                  // the same seed gives the same run
+}
+
+// Longer than any question and its answer can take.
+fn Scenario.answer_time(self) -> Duration { network.longest_delay(@latency) * 2 + 1us }
+
+pub fn Scenario.worker_config(self, policy: Policy) -> worker.Config {
+  lease = @lease else (@job_time + @latency * 20)
+  worker.Config { dispatchers: @dispatchers, lease: if policy.volunteers { lease } else { none } }
+}
+
+pub fn Scenario.dispatcher_config(self, policy: Policy) -> dispatcher.Config {
+  borrows = policy.borrows and @peers > 0 and @dispatchers > 1
+  dispatcher.Config {
+    workers: @workers,
+    dispatchers: @dispatchers,
+    patience: if borrows { @answer_time() } else { 0s },
+    peers_to_ask: if borrows { @peers } else { 0 },
+    traffic_window: @job_time,
+    follow_up: follow_up.Timing {
+      first_inquiry: (@job_time + @answer_time()) * 5,
+      answer_time: @answer_time(),
+    },
+  }
+}
+
+pub fn Scenario.network_config(self) -> network.Config {
+  network.Config {
+    latency: @latency,
+    token_loss: @token_loss,
+    token_duplicates: @token_duplicates,
+    job_loss: @job_loss,
+  }
+}
+
+pub fn Scenario.traffic_config(self) -> traffic.Config {
+  traffic.Config {
+    doors: @dispatchers,
+    skew: @skew,
+    jobs_per_second: @load / 100 * F64(@workers) / @job_time.float_seconds(),
+    mean_work: @job_time,
+  }
+}

@@ -1,0 +1,175 @@
+// Runs the nodes on the simulated network, one event at a time.
+import random { Rng }
+import ./agenda { Agenda }
+import ./dispatcher { Dispatcher }
+import ./ledger { Counts }
+import ./meter { Idleness, Meter, Waits }
+import ./network { Network }
+import ./protocol { DispatcherId, Job, Message }
+import ./scenario { Policy, Scenario }
+import ./token { WorkerId }
+import ./traffic { Traffic }
+import ./worker { Worker }
+
+pub data Tally {
+  claims: Int = 0,
+  refusals: Int = 0,
+  blind_placements: Int = 0,
+  queued_beside_idle: Int = 0,
+  tokens_issued: Int = 0,
+  tokens_lent: Int = 0,
+  tokens_lost: Int = 0,
+  messages: Int = 0,
+}
+
+pub data Outcome {
+  policy: Policy,
+  jobs: Counts,
+  lost_jobs: Int,
+  waits: Waits?,
+  idleness: Idleness,
+  tally: Tally,
+}
+
+type Event =
+  | arrival(Job)
+  | delivery(Message)
+  | worker_timer(WorkerId, worker.Event)
+  | dispatcher_timer(DispatcherId, dispatcher.Event)
+
+type Simulation {
+  now: Duration = 0s,
+  agenda: Agenda<Event> = Agenda(),
+  traffic: Traffic,
+  network: Network,
+  workers: List<Worker>,
+  dispatchers: List<Dispatcher>,
+  meter: Meter = Meter(),
+  tally: Tally = Tally {},
+}
+
+pub fn run(setup: Scenario, policy: Policy) -> Outcome {
+  claim result.jobs.add_up()
+
+  var world = Simulation(setup, policy)
+  while world.agenda.pop_before(setup.duration) is some((at, event)) { world.apply(at, event) }
+  world.meter.advance(setup.duration)
+  Outcome {
+    policy,
+    jobs: ledger.total(world.dispatchers.map(node => node.ledger.counts())),
+    lost_jobs: world.meter.lost_jobs,
+    waits: world.meter.waits(),
+    idleness: world.meter.idleness,
+    tally: world.tally,
+  }
+}
+
+// Each part has its own generator, so that every policy meets the same jobs.
+fn fork(edit seeds: Rng) -> Rng { random.new(seeds.next()) }
+
+fn Simulation.new(setup: Scenario, policy: Policy) -> Simulation {
+  var seeds = random.new(setup.seed)
+  worker_config = setup.worker_config(policy)
+  config = setup.dispatcher_config(policy)
+  var world = Simulation {
+    traffic: Traffic(setup.traffic_config(), fork(edit seeds)),
+    network: Network(setup.network_config(), fork(edit seeds)),
+    workers: List.filled_by(setup.workers, id => Worker(id, worker_config, fork(edit seeds))),
+    dispatchers: List.filled_by(setup.dispatchers, id => Dispatcher(id, config, fork(edit seeds))),
+  }
+
+  world.meter.idle_workers = setup.workers
+  for id in 0..setup.workers { world.agenda.add(0s, :worker_timer(id, :boot)) }
+  world.schedule_arrival()
+  world
+}
+
+fn Simulation.schedule_arrival(edit self) {
+  if @traffic.next_job() is some(job) { @agenda.add(job.arrival, :arrival(job)) }
+}
+
+fn Simulation.apply(edit self, at: Duration, event: Event) {
+  @now = at
+  @meter.advance(at)
+  match event {
+    :arrival(job) => @admit(job)
+    :delivery(message) => @deliver(message)
+    :worker_timer(id, timer) => @step_worker(id, timer)
+    :dispatcher_timer(id, timer) => @step_dispatcher(id, timer)
+  }
+}
+
+fn Simulation.admit(edit self, job: Job) {
+  @schedule_arrival()
+  @meter.accept(job)
+  @step_dispatcher(job.door, :arrive(job))
+}
+
+fn Simulation.deliver(edit self, message: Message) {
+  match message {
+    :to_dispatcher(id, body) => @step_dispatcher(id, :receive(body))
+    :to_worker(id, body) => @step_worker(id, :receive(body))
+  }
+}
+
+fn Simulation.step_worker(edit self, id: WorkerId, event: worker.Event) {
+  edit node = @workers[id]
+  queued = node.queue.size
+  if node.running is none { @meter.idle_workers -= 1 }
+  actions = node.handle(@now, event)
+  if node.running is none { @meter.idle_workers += 1 }
+  if node.queue.size > queued and @meter.idle_workers > 0 { @tally.queued_beside_idle += 1 }
+
+  for action in actions {
+    match action {
+      :send(message) => @send(message)
+      :wake_at(at) => @agenda.add(at, :worker_timer(id, :wake))
+      :run(job) => {
+        if event is :receive(:assign(_, some(_))) { @tally.claims += 1 }
+        @meter.start(job)
+        @agenda.add(@now + job.work, :worker_timer(id, :done(job.id)))
+      }
+    }
+  }
+}
+
+fn Simulation.step_dispatcher(edit self, id: DispatcherId, event: dispatcher.Event) {
+  for action in @dispatchers[id].handle(@now, event) {
+    match action {
+      :send(message) => @send(message)
+      :wake_at(at) => @agenda.add(at, :dispatcher_timer(id, :wake))
+      :check_at(at, job) => @agenda.add(at, :dispatcher_timer(id, :check(job)))
+    }
+  }
+}
+
+fn Simulation.send(edit self, message: Message) {
+  @tally.count_sent(message)
+  match @network.carry(message) {
+    :lost => @lose(message)
+    :once(delay) => @agenda.add(@now + delay, :delivery(message))
+    :twice(first, second) => for delay in [first, second] {
+      @agenda.add(@now + delay, :delivery(message))
+    }
+  }
+}
+
+fn Simulation.lose(edit self, message: Message) {
+  if message.job() is some(job) { @meter.lose(job) }
+  match message {
+    :to_dispatcher(_, :volunteer(_)) => @tally.tokens_lost += 1
+    :to_dispatcher(_, :lend(tokens)) => @tally.tokens_lost += tokens.size
+    else => {}
+  }
+}
+
+fn Tally.count_sent(edit self, message: Message) {
+  @messages += 1
+  match message {
+    :to_worker(_, :assign(_, none)) => @blind_placements += 1
+    :to_dispatcher(_, :refuse(_)) => @refusals += 1
+    :to_dispatcher(_, :volunteer(_)) => @tokens_issued += 1
+    :to_dispatcher(_, :lend(tokens)) => @tokens_lent += tokens.size
+    else => {}
+  }
+}
