@@ -26,6 +26,9 @@ pub data Scenario {
   token_loss: Percent = 5,        // messages about tokens that are lost
   token_duplicates: Percent = 1,  // messages about tokens that come twice
   job_loss: Percent = 0.01,       // jobs, and messages about them, that are lost
+  worker_restarts: Size = 20,     // how many times a random worker crashes
+  dispatcher_restarts: Size = 3,  // how many times a random dispatcher crashes
+  downtime: Span = 2s,            // how long a node stays down after a crash
   peers: Size = 3,                // how many peers a dispatcher asks when a job finds no token
   lease: Span? = none,            // how often an idle worker replaces its token
   seed: Int = 1,                  // the same seed gives the same run

@@ -12,6 +12,7 @@ import ./traffic { Traffic }
 import ./worker { Worker }
 
 pub data Tally {
+  turned_away: Int = 0,
   claims: Int = 0,
   refusals: Int = 0,
   blind_placements: Int = 0,
@@ -31,11 +32,15 @@ pub data Outcome {
   tally: Tally,
 }
 
+type Node = worker(WorkerId) | dispatcher(DispatcherId)
+
 type Event =
   | arrival(Job)
   | delivery(Message)
   | worker_timer(WorkerId, worker.Event)
   | dispatcher_timer(DispatcherId, dispatcher.Event)
+  | crash(Node)
+  | recovery(Node)
 
 type Simulation {
   now: Duration = 0s,
@@ -44,6 +49,7 @@ type Simulation {
   network: Network,
   workers: List<Worker>,
   dispatchers: List<Dispatcher>,
+  outages: Map<Node, Int> = Map(),  // A node stays down until the last of its outages ends.
   meter: Meter = Meter(),
   tally: Tally = Tally {},
 }
@@ -64,7 +70,7 @@ pub fn run(setup: Scenario, policy: Policy) -> Outcome {
   }
 }
 
-// Each part has its own generator, so that every policy meets the same jobs.
+// Each part has its own generator, so that every policy meets the same jobs and crashes.
 fn fork(edit seeds: Rng) -> Rng { random.new(seeds.next()) }
 
 fn Simulation.new(setup: Scenario, policy: Policy) -> Simulation {
@@ -80,8 +86,20 @@ fn Simulation.new(setup: Scenario, policy: Policy) -> Simulation {
 
   world.meter.idle_workers = setup.workers
   for id in 0..setup.workers { world.agenda.add(0s, :worker_timer(id, :boot)) }
+  world.schedule_restarts(setup, edit seeds)
   world.schedule_arrival()
   world
+}
+
+fn Simulation.schedule_restarts(edit self, setup: Scenario, edit rng: Rng) {
+  workers = List.filled_by(setup.worker_restarts, _ => Node.worker(rng.below(setup.workers)))
+  doors =
+    List.filled_by(setup.dispatcher_restarts, _ => Node.dispatcher(rng.below(setup.dispatchers)))
+  for node in workers + doors {
+    at = 1us * rng.below(setup.duration.micros())
+    @agenda.add(at, :crash(node))
+    @agenda.add(at + setup.downtime, :recovery(node))
+  }
 }
 
 fn Simulation.schedule_arrival(edit self) {
@@ -94,21 +112,55 @@ fn Simulation.apply(edit self, at: Duration, event: Event) {
   match event {
     :arrival(job) => @admit(job)
     :delivery(message) => @deliver(message)
-    :worker_timer(id, timer) => @step_worker(id, timer)
-    :dispatcher_timer(id, timer) => @step_dispatcher(id, timer)
+    :worker_timer(id, timer) => if @is_up(:worker(id)) { @step_worker(id, timer) }
+    :dispatcher_timer(id, timer) => if @is_up(:dispatcher(id)) { @step_dispatcher(id, timer) }
+    :crash(node) => @crash(node)
+    :recovery(node) => @recover(node)
+  }
+}
+
+fn Simulation.is_up(self, node: Node) -> Bool { not @outages.has(node) }
+
+// A crashed node gets no events, and drops what it had in memory when it boots.
+fn Simulation.crash(edit self, node: Node) {
+  if node is :worker(id) and @is_up(node) {
+    if @workers[id].running is some(job) { @meter.lose(job) } else { @meter.idle_workers -= 1 }
+    for job in @workers[id].queue { @meter.lose(job) }
+  }
+
+  @outages.increment(node)
+}
+
+fn Simulation.recover(edit self, node: Node) {
+  @outages[node] -= 1
+  if @outages[node] > 0 { return }
+  _ = @outages.swap_remove(node)
+  match node {
+    :dispatcher(id) => @step_dispatcher(id, :boot)
+    :worker(id) => {
+      // It's counted as it was when it crashed, since step_worker only counts the change.
+      if @workers[id].running is none { @meter.idle_workers += 1 }
+      @step_worker(id, :boot)
+    }
   }
 }
 
 fn Simulation.admit(edit self, job: Job) {
   @schedule_arrival()
+  if not @is_up(:dispatcher(job.door)) {
+    @tally.turned_away += 1
+    return
+  }
+
   @meter.accept(job)
   @step_dispatcher(job.door, :arrive(job))
 }
 
 fn Simulation.deliver(edit self, message: Message) {
   match message {
-    :to_dispatcher(id, body) => @step_dispatcher(id, :receive(body))
-    :to_worker(id, body) => @step_worker(id, :receive(body))
+    :to_dispatcher(id, body) if @is_up(:dispatcher(id)) => @step_dispatcher(id, :receive(body))
+    :to_worker(id, body) if @is_up(:worker(id)) => @step_worker(id, :receive(body))
+    else => @lose(message)
   }
 }
 

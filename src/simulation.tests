@@ -5,6 +5,8 @@ const calm = Scenario {
   token_loss: 0,
   token_duplicates: 0,
   job_loss: 0,
+  worker_restarts: 0,
+  dispatcher_restarts: 0,
 }
 
 fn Outcome.mean_wait(self) -> Duration { @waits?.mean else panic("no job started") }
@@ -46,4 +48,16 @@ test "neither a backlog nor lost and doubled tokens put a job in doubt" {
 test "a seed repeats its run, and another doesn't" {
   expect run(calm, :trading) == run(calm, :trading)
   expect run(calm, :trading) != run(Scenario { ..calm, seed: 2 }, :trading)
+}
+
+test "a worker's crash loses jobs, and only those come to be doubted" {
+  outcome = run(Scenario { ..calm, worker_restarts: 30 }, each(Policy.all))
+  expect 0 < outcome.jobs.in_doubt <= outcome.lost_jobs
+}
+
+test "a dispatcher that's down turns jobs away, and doubts those that finished meanwhile" {
+  outcome = run(Scenario { ..calm, dispatcher_restarts: 6 }, :random)
+  expect outcome.tally.turned_away > 0
+  expect outcome.jobs.accepted + outcome.tally.turned_away == run(calm, :random).jobs.accepted
+  expect outcome.jobs.in_doubt > 0 and outcome.lost_jobs == 0
 }
