@@ -17,6 +17,9 @@ pub fn Agenda.pop_before(edit self, end: Duration) -> (Duration, T)? {
   (entry.at, entry.item)
 }
 
+// In no particular order.
+pub fn Agenda.items<T: Copy>(self) -> List<T> { @entries.unordered().map(entry => entry.item) }
+
 fn is_earlier<T>(a: Entry<T>, b: Entry<T>) -> Bool { (a.at, a.order) < (b.at, b.order) }
 
 test "items come out as a stable sort would put them, up to the end" (seconds: List<u8>, end: u8) {

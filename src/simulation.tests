@@ -1,3 +1,6 @@
+import ./protocol { JobId }
+import ./token { Token }
+
 const calm = Scenario {
   workers: 60,
   dispatchers: 6,
@@ -60,4 +63,139 @@ test "a dispatcher that's down turns jobs away, and doubts those that finished m
   expect outcome.tally.turned_away > 0
   expect outcome.jobs.accepted + outcome.tally.turned_away == run(calm, :random).jobs.accepted
   expect outcome.jobs.in_doubt > 0 and outcome.lost_jobs == 0
+}
+
+// A small cluster with any mix of faults, up to losing everything.
+type Few = Int where 0 <= it <= 4
+
+data Storm {
+  seed: Int,
+  policy: Policy,
+  workers: Few,
+  dispatchers: Few,
+  load: Few,
+  latency: Few,
+  token_loss: Few,
+  token_duplicates: Few,
+  job_loss: Few,
+  worker_restarts: Few,
+  dispatcher_restarts: Few,
+  downtime: Few,
+}
+
+fn Storm.scenario(self) -> Scenario {
+  percents = [0.0, 2.0, 10.0, 40.0, 100.0]
+  Scenario {
+    seed: @seed,
+    workers: 1 + @workers,
+    dispatchers: 1 + @dispatchers,
+    duration: 2s,
+    load: [80.0, 50.0, 10.0, 100.0, 200.0][@load],
+    latency: [1ms, 1us, 10ms, 40ms, 150ms][@latency],
+    token_loss: percents[@token_loss],
+    token_duplicates: percents[@token_duplicates],
+    job_loss: percents[@job_loss],
+    worker_restarts: 3 * @worker_restarts,
+    dispatcher_restarts: 3 * @dispatcher_restarts,
+    downtime: [1us, 2ms, 50ms, 300ms, 3s][@downtime],
+  }
+}
+
+// Watches a run from outside. It searches the whole cluster at each event, and uses neither the
+// meter nor the ledgers.
+data Audit {
+  accepted: Set<JobId> = Set(),
+  waits: Map<JobId, Duration> = Map(),
+  finished: Set<JobId> = Set(),
+  tokens_seen: Set<Token> = Set(),
+  tokens_honored: Set<Token> = Set(),
+  idle: Duration = 0s,
+  unused: Duration = 0s,
+}
+
+fn Simulation.live_workers(self) -> List<Int> {
+  List.filled_by(@workers.size, id => Int(id)).filter(id => @is_up(:worker(id)))
+}
+
+fn Audit.pass_time(edit self, world: Simulation, pending: [Event], until: Duration) {
+  live = world.live_workers()
+  idle = live.count(id => world.workers[id].running is none)
+  waiting = live.sum(id => world.workers[id].queue.size)
+    + world.dispatchers.sum(node => node.held.size)
+    + pending.count(event => event is :delivery(message) and message.job() is not none)
+  @idle += (until - world.now) * idle
+  @unused += (until - world.now) * min(idle, waiting)
+
+  // No job has vanished, or been copied.
+  expect @accepted.size == waiting + (live.size - idle) + @finished.size + world.meter.lost_jobs
+}
+
+fn Audit.apply(edit self, edit world: Simulation, at: Duration, event: Event) {
+  @pass_time(world, world.agenda.items() + [event], at)
+  running = world.workers.map(node => node.running)
+  if event is :arrival(job) and world.is_up(:dispatcher(job.door)) { @accepted.add(job.id) }
+  if event is :delivery(:to_dispatcher(_, :volunteer(token))) { @tokens_seen.add(token) }
+  if event is :worker_timer(id, :done(job))
+      and world.is_up(:worker(id))
+      and running[id]?.id == job {
+    @finished.add(job)
+  }
+
+  world.apply(at, event)
+
+  for id, node in world.workers {
+    if node.running is some(job) and node.running != running[id] {
+      expect @waits.put(job.id, at - job.arrival) is none
+      if event is :delivery(:to_worker(_, :assign(_, some(token)))) { @honor(token) }
+    }
+  }
+}
+
+fn Audit.honor(edit self, token: Token) {
+  expect not @tokens_honored.has(token)
+  expect not @tokens_seen.any(
+    other => other.worker == token.worker and other.number.is_newer_than(token.number)
+  )
+  @tokens_honored.add(token)
+}
+
+test "in any storm, the outcome agrees with an audit" (storm: Storm) {
+  setup = storm.scenario()
+  var world = Simulation(setup, storm.policy), audit = Audit {}
+  while world.agenda.pop_before(setup.duration) is some((at, event)) {
+    audit.apply(edit world, at, event)
+  }
+
+  audit.pass_time(world, world.agenda.items(), setup.duration)
+
+  outcome = run(setup, storm.policy)
+  waits = audit.waits.values()
+  expect outcome.jobs.accepted == audit.accepted.size
+  expect outcome.tally.claims == audit.tokens_honored.size
+  expect (outcome.idleness.total - audit.idle.float_seconds()).abs() < 1e-9
+  expect (outcome.idleness.unused - audit.unused.float_seconds()).abs() < 1e-9
+  expect outcome.waits?.longest == waits.max()
+  if not waits.is_empty() {
+    expect outcome.mean_wait().micros() == waits.sum(wait => wait.micros()) / waits.size
+  }
+}
+
+test "once a storm's traffic stops, every job ends up finished or in doubt" (storm: Storm) {
+  setup = storm.scenario()
+  var world = Simulation(setup, storm.policy), audit = Audit {}
+  while world.agenda.pop_before(30s) is some((at, event)) {
+    if at < setup.duration or event is not :arrival(_) { audit.apply(edit world, at, event) }
+  }
+
+  jobs = ledger.total(world.dispatchers.map(node => node.ledger.counts()))
+  expect jobs.finished + jobs.in_doubt == audit.accepted.size
+
+  // A job that didn't finish is never counted as finished.
+  for id in audit.accepted.difference(audit.finished) {
+    expect world.dispatchers.count(node => node.ledger.open.get(id) == :in_doubt) == 1
+  }
+
+  if storm.job_loss + storm.worker_restarts + storm.dispatcher_restarts == 0 {
+    expect jobs.in_doubt == 0
+  }
 }
