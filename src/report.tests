@@ -1,0 +1,63 @@
+import ./ledger { Counts }
+import ./meter { Idleness, Waits }
+import ./simulation { Tally }
+
+expect milliseconds(none) == "-" and milliseconds(1_234_005us) == "1,234.005ms"
+expect percentage(0, 0) == "-"
+
+test "each figure is in its own row" {
+  outcome = Outcome {
+    policy: :trading,
+    waits: Waits { mean: 1ms, median: 2ms, p95: 3ms, p99: 4ms, longest: 5ms },
+    idleness: Idleness { total: 8, unused: 2 },
+    jobs: Counts { accepted: 10, waiting: 1, running: 2, finished: 3, in_doubt: 4 },
+    lost_jobs: 6,
+    tally: Tally {
+      queued_beside_idle: 5,
+      turned_away: 7,
+      claims: 8,
+      refusals: 9,
+      blind_placements: 11,
+      tokens_issued: 12,
+      tokens_lent: 13,
+      tokens_lost: 14,
+      messages: 1500,
+    },
+  }
+
+  expect render(Scenario { workers: 1 }, [outcome]) == """
+    1 worker and 36 dispatchers for 60s, at 85% load with skew 1 (seed 1)
+
+                                           trading
+    Wait of the jobs that started
+      mean                                 1.000ms
+      median                               2.000ms
+      95th percentile                      3.000ms
+      99th percentile                      4.000ms
+      longest                              5.000ms
+    Idleness, in worker-seconds
+      total                                  8.000
+      unused while jobs waited               2.000
+      unused share                           25.0%
+    Jobs, as the dispatchers count them
+      accepted                                  10
+      waiting                                    1
+      running                                    2
+      finished                                   3
+      in doubt                                   4
+    Jobs, as the simulator saw them
+      queued while a worker was idle             5
+      lost in a crash or on the way              6
+      turned away by a crashed dispatcher        7
+    Placements
+      with a good token                          8
+      refused for a void token                   9
+      blind                                     11
+    Network
+      tokens issued                             12
+      tokens lent                               13
+      tokens lost on the way                    14
+      messages                               1,500
+
+    """
+}
