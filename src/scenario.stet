@@ -1,4 +1,5 @@
 // What to simulate, and how that sets up each part.
+import cli
 import ./dispatcher
 import ./follow_up
 import ./network { Percent }
@@ -11,10 +12,12 @@ pub table Policy | volunteers: Bool | borrows: Bool {
   trading        | true             | true
 }
 
-pub type NodeCount = Size where it >= 1, "must be at least 1"
+pub type NodeCount = Size where it >= 1
 pub type Span = Duration where it > 0s, "must be longer than zero"
 pub type Amount = F64 where 0 <= it <= F64.max_value(), "must be zero or more"
 
+// Simulates a cluster under random placement, join-idle-queue tokens, and tokens with trading, and
+// compares their waiting times and unused idleness.
 pub data Scenario {
   workers: NodeCount = 500,       // how many workers there are
   dispatchers: NodeCount = 36,    // how many dispatchers there are
@@ -32,6 +35,15 @@ pub data Scenario {
   peers: Size = 3,                // how many peers a dispatcher asks when a job finds no token
   lease: Span? = none,            // how often an idle worker replaces its token
   seed: Int = 1,                  // the same seed gives the same run
+}
+  where (lease else latency * 5) >= latency * 5,
+    "--lease must be at least 5 times --latency, or tokens are void before they can be used"
+
+pub Scenario is cli.Cli {
+  load as "--load PERCENT",
+  token_loss as "--token-loss PERCENT",
+  token_duplicates as "--token-duplicates PERCENT",
+  job_loss as "--job-loss PERCENT"
 }
 
 // Longer than any question and its answer can take.
