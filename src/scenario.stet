@@ -33,8 +33,9 @@ pub data Scenario {
   dispatcher_restarts: Size = 3,  // how many times a random dispatcher crashes
   downtime: Span = 2s,            // how long a node stays down after a crash
   peers: Size = 3,                // how many peers a dispatcher asks when a job finds no token
-  lease: Span? = none,            // how often an idle worker replaces its token
-  seed: Int = 1,                  // the same seed gives the same run
+  // how often an idle worker replaces its token (job time / 4 + latency * 10 by default)
+  lease: Span? = none,
+  seed: Int = 1,  // the same seed gives the same run
 }
   where (lease else latency * 5) >= latency * 5,
     "--lease must be at least 5 times --latency, or tokens are void before they can be used"
@@ -50,7 +51,8 @@ pub Scenario is cli.Cli {
 fn Scenario.answer_time(self) -> Duration { network.longest_delay(@latency) * 2 + 1us }
 
 pub fn Scenario.worker_config(self, policy: Policy) -> worker.Config {
-  lease = @lease else (@job_time + @latency * 20)
+  // A lost token idles its worker for a whole lease, so it's short, but leaves time for a trade.
+  lease = @lease else (@job_time / 4 + @latency * 10)
   worker.Config { dispatchers: @dispatchers, lease: if policy.volunteers { lease } else { none } }
 }
 
