@@ -12,7 +12,7 @@ pub table Policy | volunteers: Bool | borrows: Bool {
   trading        | true             | true
 }
 
-pub type NodeCount = Size where it >= 1
+pub type NodeCount = Int where 1 <= it <= 4_294_967_295  // No Map holds more nodes than that.
 pub type Span = Duration where it > 0s, "must be longer than zero"
 pub type Amount = F64 where 0 <= it <= F64.max_value(), "must be zero or more"
 
