@@ -1,0 +1,34 @@
+#!/bin/sh
+# Runs the built program at a real size, and checks its report as a reader would.
+set -e
+
+# Prints the row's three figures, without units or commas.
+row() { sed -n "s/^  $1  *//p" report | tr -d ',ms%'; }
+
+check_jobs_add_up() {
+  for name in accepted waiting running finished "in doubt"; do row "$name"; done | awk '
+    { for (i = 1; i <= 3; i++) left[i] += NR == 1 ? $i : -$i }
+    END { exit !(NR == 5 && left[1] == 0 && left[2] == 0 && left[3] == 0) }'
+}
+
+check_each_policy_improves() {
+  row "$1" | awk '$1 > $2 && $2 > $3 { ok = 1 } END { exit !ok }'
+}
+
+simulate() {
+  "$PROGRAM" "$@" > report
+  cat report
+  check_jobs_add_up
+}
+
+simulate
+check_each_policy_improves "mean"
+check_each_policy_improves "unused while jobs waited"
+
+# With trading, fewer than one job in twenty queues while a worker is idle.
+{ row accepted; row "queued while a worker was idle"; } |
+  awk '{ jobs[NR] = $3 } END { exit !(NR == 2 && jobs[2] * 20 < jobs[1]) }'
+
+# Full shelves, and then one long queue.
+simulate --workers 50000 --dispatchers 2 --duration 50ms
+simulate --workers 1 --load 100000 --duration 5s
