@@ -14,3 +14,18 @@ SPEC.md is a brief. These readings of it are ours, and the owner may want others
 4. Every accepted job is counted as waiting, running, finished or in doubt.
 5. A job that claims a worker starts at once, and no worker idles with a job in its own queue.
 6. No job runs twice.
+
+## Other rules
+- A worker runs one job at a time, in order of arrival, and leaves each token with a random dispatcher.
+- An idle worker issues a new token when its lease ends, and the old one expires. A token is available if the dispatcher holds it and it hasn't expired.
+- A blind job voids its worker's token. The holder finds that out only by being refused.
+- A dispatcher spends its freshest token first, on the job that it has held longest.
+- A job that finds no token is held for one round trip while random peers are asked. A refused job starts that over.
+- A peer lends half of its tokens, rounded up, if it has accepted fewer jobs than the borrower within the last mean job time. Loans aren't repaid.
+- A dispatcher first asks after a job five job times and five round trips after sending it, and then whenever the job's age doubles. Until then, a lost job still counts as waiting or running. Any news settles a doubt.
+- A worker's crash loses its jobs. A dispatcher's crash loses its tokens, but not its records or the jobs that it holds.
+- A dispatcher that is down accepts no jobs and hears no news. Overlapping crashes of one node make one longer outage.
+- Arrivals are Poisson, and job times are exponential.
+- A run starts with every worker idle and stops at `--duration`, with no warm-up and no draining.
+- `--lease` must be at least five times `--latency`, so that a borrowed token can get back to its worker in time.
+- The exit code is 2 for a bad option, 1 if the report can't be written, and 102 if the scenario doesn't fit in memory.
