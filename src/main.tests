@@ -11,6 +11,33 @@ test "the command compares the policies on the scenario that its options give" w
   })
 }
 
+test "each option sets its own part of the scenario" with scenarios {
+  setup = Scenario {
+    workers: 7,
+    dispatchers: 4,
+    duration: 1s,
+    job_time: 40ms,
+    load: 70,
+    skew: 2,
+    latency: 2ms,
+    token_loss: 10,
+    token_duplicates: 20,
+    job_loss: 3,
+    worker_restarts: 5,
+    dispatcher_restarts: 6,
+    downtime: 80ms,
+    peers: 1,
+    lease: 10ms,  // the shortest that this latency allows
+    seed: 9,
+  }
+
+  stdout = report.render(setup, Policy.all.map(policy => simulation.run(setup, policy)))
+  arguments = "--workers 7 --dispatchers 4 --duration 1s --job-time 40ms --load 70 --skew 2 "
+    + "--latency 2ms --token-loss 10 --token-duplicates 20 --job-loss 3 --worker-restarts 5 "
+    + "--dispatcher-restarts 6 --downtime 80ms --peers 1 --lease 10ms --seed 9"
+  with_tool(() => { expect run_command(arguments) == CommandResult { stdout } })
+}
+
 test "a value that makes no sense is refused, by its option's name" with scenarios {
   with_tool(() => {
     for arguments in [
@@ -27,6 +54,7 @@ test "a value that makes no sense is refused, by its option's name" with scenari
       "--peers -1",
       "--worker-restarts -1",
       "--lease 2ms",
+      "--lease 2499us",
     ] {
       ended = run_command(arguments)
       expect ended.exit_code == 2 and ended.stdout == ""

@@ -48,6 +48,12 @@ test "neither a backlog nor lost and doubled tokens put a job in doubt" {
   expect outcome.jobs.in_doubt == 0 and outcome.lost_jobs == 0
 }
 
+test "with no jobs, each worker issues one token for each lease" {
+  (lease, leases_begun) = each((1s, 10), (3s, 4), (1m, 1))
+  outcome = run(Scenario { ..calm, load: 0, lease }, :tokens)
+  expect outcome.tally.tokens_issued == 60 * leases_begun
+}
+
 test "a seed repeats its run, and another doesn't" {
   expect run(calm, :trading) == run(calm, :trading)
   expect run(calm, :trading) != run(Scenario { ..calm, seed: 2 }, :trading)
