@@ -1,4 +1,5 @@
 import ./protocol { JobId }
+import ./samples { token_of }
 import ./token { Token }
 
 const calm = Scenario {
@@ -69,6 +70,83 @@ test "a dispatcher that's down turns jobs away, and doubts those that finished m
   expect outcome.tally.turned_away > 0
   expect outcome.jobs.accepted + outcome.tally.turned_away == run(calm, :random).jobs.accepted
   expect outcome.jobs.in_doubt > 0 and outcome.lost_jobs == 0
+}
+
+// No jobs come, and idle workers do nothing after they boot.
+const still = Scenario { ..calm, load: 0, lease: 1h }
+
+fn Simulation.run_until(edit self, end: Duration) {
+  while @agenda.pop_before(end) is some((at, event)) { @apply(at, event) }
+}
+
+fn Simulation.crashes(self) -> List<(Duration, Node)> {
+  var agenda = copy @agenda, crashes = List<(Duration, Node)>()
+  while agenda.pop_before(24h) is some((at, event)) {
+    if event is :crash(node) { crashes.push((at, node)) }
+  }
+
+  crashes
+}
+
+test "the crashes that are asked for are spread over the whole run, and over all the nodes" {
+  setup = Scenario { ..still, worker_restarts: 3000, dispatcher_restarts: 1000 }
+  crashes = Simulation(setup, :trading).crashes()
+  expect crashes.count(crash => crash.1 is :worker(_)) == 3000
+  expect crashes.count(crash => crash.1 is :dispatcher(_)) == 1000
+  expect Set.of(crashes.map(crash => crash.1)).size == 60 + 6
+  expect crashes.all(crash => 0s <= crash.0 < 10s)
+  for second in 0..10 {
+    expect 340 < crashes.count(crash => crash.0.seconds() == second) < 460
+  }
+}
+
+test "every policy meets the same crashes" {
+  setup = Scenario { ..calm, worker_restarts: 5, dispatcher_restarts: 5 }
+  expect Simulation(setup, each(:tokens, :trading)).crashes()
+    == Simulation(setup, :random).crashes()
+}
+
+test "a crashed node is down for exactly the downtime" {
+  (worker_restarts, dispatcher_restarts) = each((1, 0), (0, 1))
+  setup = Scenario { ..still, worker_restarts, dispatcher_restarts, downtime: each(1us, 3s) }
+  var world = Simulation(setup, :trading)
+  [(at, node)] = world.crashes() else panic("expected exactly one crash")
+  back = at + setup.downtime
+  for (end, is_up) in [(at, true), (at + 1us, false), (back, false), (back + 1us, true)] {
+    world.run_until(end)
+    expect world.is_up(node) == is_up
+  }
+}
+
+test "a dispatcher that's down takes in no tokens, and lends none" {
+  var world = Simulation(still, :trading)
+  world.run_until(1s)
+  world.apply(1s, :crash(:dispatcher(0)))
+  tokens = copy world.dispatchers[0].shelf.tokens
+  expect not tokens.is_empty()
+
+  sent = world.tally.messages
+  (body, lost) = each(
+    (protocol.ToDispatcher.volunteer(token_of(1, serial: 9)), 1),
+    (:lend([token_of(1, serial: 9), token_of(2, serial: 9)]), 2),
+    (:borrow(1, 99), 0),
+  )
+  world.apply(1s, :delivery(:to_dispatcher(0, body)))
+  expect world.dispatchers[0].shelf.tokens == tokens
+  expect world.tally.messages == sent and world.tally.tokens_lost == lost
+}
+
+test "both copies of a duplicated token arrive, so the second can be spent in vain" {
+  var world = Simulation(Scenario { ..still, workers: 1, token_duplicates: 100 }, :tokens)
+  world.run_until(1us)
+  (first_at, first) = world.agenda.pop_before(1s) else panic("the token wasn't sent")
+  :delivery(:to_dispatcher(door, :volunteer(_))) = first else panic("expected a token")
+  world.apply(first_at, first)
+  world.apply(first_at, :arrival(Job { ..samples.job(0), door, arrival: first_at }))
+  world.run_until(10ms)
+  world.apply(10ms, :arrival(Job { ..samples.job(1), door, arrival: 10ms }))
+  world.run_until(20ms)
+  expect world.tally.tokens_issued == 1 and world.tally.claims == 1 and world.tally.refusals == 1
 }
 
 // A small cluster with any mix of faults, up to losing everything.
