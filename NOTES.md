@@ -27,5 +27,7 @@ SPEC.md is a brief. These readings of it are ours, and the owner may want others
 - A dispatcher that is down accepts no jobs and hears no news. Overlapping crashes of one node make one longer outage.
 - Arrivals are Poisson, and job times are exponential.
 - A run starts with every worker idle and stops at `--duration`, with no warm-up and no draining.
+- A refused job counts as one more placement each time that it's sent again.
+- Tokens are counted one by one, each time that they're lent or lost. One that reaches a dispatcher that is down is "lost on the way", and so is each copy of a duplicate.
 - `--lease` must be at least five times `--latency`, so that a borrowed token can get back to its worker in time.
 - The exit code is 2 for a bad option, 1 if the report can't be written, and 102 if the scenario doesn't fit in memory.

@@ -165,23 +165,28 @@ data Storm {
   worker_restarts: Few,
   dispatcher_restarts: Few,
   downtime: Few,
+  peers: Few,
+  lease: Few,
 }
 
 fn Storm.scenario(self) -> Scenario {
   percents = [0.0, 2.0, 10.0, 40.0, 100.0]
+  latency = [1ms, 1us, 10ms, 40ms, 150ms][@latency]
   Scenario {
     seed: @seed,
     workers: 1 + @workers,
     dispatchers: 1 + @dispatchers,
     duration: 2s,
     load: [80.0, 50.0, 10.0, 100.0, 200.0][@load],
-    latency: [1ms, 1us, 10ms, 40ms, 150ms][@latency],
+    latency,
     token_loss: percents[@token_loss],
     token_duplicates: percents[@token_duplicates],
     job_loss: percents[@job_loss],
     worker_restarts: 3 * @worker_restarts,
     dispatcher_restarts: 3 * @dispatcher_restarts,
     downtime: [1us, 2ms, 50ms, 300ms, 3s][@downtime],
+    peers: [3, 0, 1, 2, 99][@peers],
+    lease: if @lease == 0 { none } else { latency * 5 + [20ms, 100ms, 1s, 1h][@lease - 1] },
   }
 }
 
@@ -282,4 +287,223 @@ test "once a storm's traffic stops, every job ends up finished or in doubt" (sto
   if storm.job_loss + storm.worker_restarts + storm.dispatcher_restarts == 0 {
     expect jobs.in_doubt == 0
   }
+}
+
+// A slow, plain simulator. It starts from the real one's nodes, network, traffic and first events,
+// and shares none of its logic. It keeps lists of what happened, and counts them only at the end.
+data Model {
+  traffic: Traffic,
+  network: Network,
+  workers: List<Worker>,
+  dispatchers: List<Dispatcher>,
+  pending: List<(Duration, Event)>,
+  now: Duration = 0s,
+  down: List<Node> = [],  // A node is listed once for each outage that it's in.
+  sent: List<Message> = [],
+  undelivered: List<Message> = [],
+  turned_away: List<Job> = [],
+  crashed_with: List<Job> = [],
+  claimed: List<Job> = [],
+  idle_when_queued: List<Int> = [],  // for each job that queued, how many workers were idle
+  waits: List<Duration> = [],
+}
+
+fn Model.after_run(setup: Scenario, policy: Policy) -> Model {
+  Simulation { traffic, network, workers, dispatchers, agenda, .. } = Simulation(setup, policy)
+  var first_events = copy agenda
+  var model = Model { traffic, network, workers, dispatchers, pending: [] }
+  while first_events.pop_before(24h) is some(next) { model.pending.push(next) }
+  while model.pending.find_min_by(next => next.0) is some(index) {
+    (at, event) = model.pending.remove(index)
+    if at >= setup.duration { break }
+    model.now = at
+    model.apply(event)
+  }
+
+  model
+}
+
+fn Model.apply(edit self, event: Event) {
+  match event {
+    :arrival(job) => {
+      if @traffic.next_job() is some(next) { @pending.push((next.arrival, :arrival(next))) }
+      if not @tell_dispatcher(job.door, :arrive(job)) { @turned_away.push(job) }
+    }
+    :delivery(message) => {
+      was_heard = match message {
+        :to_worker(id, body) => @tell_worker(id, :receive(body))
+        :to_dispatcher(id, body) => @tell_dispatcher(id, :receive(body))
+      }
+
+      if not was_heard { @undelivered.push(message) }
+    }
+    :worker_timer(id, timer) => _ = @tell_worker(id, timer)
+    :dispatcher_timer(id, timer) => _ = @tell_dispatcher(id, timer)
+    :crash(node) => {
+      @down.push(node)
+      :worker(id) = node else return
+      if @workers[id].running is some(job) { @crashed_with.push_unique(job) }
+      for job in @workers[id].queue { @crashed_with.push_unique(job) }
+    }
+    :recovery(node) => {
+      @down.remove(@down.find(node) else panic("it had crashed"))
+      _ = match node {
+        :worker(id) => @tell_worker(id, :boot)
+        :dispatcher(id) => @tell_dispatcher(id, :boot)
+      }
+    }
+  }
+}
+
+// Returns false if the worker is down.
+fn Model.tell_worker(edit self, id: WorkerId, event: worker.Event) -> Bool {
+  if @down.has(:worker(id)) { return false }
+  if event is :receive(:assign(_, none)) and @workers[id].running is not none {
+    var idle = 0
+    for other, node in @workers {
+      if node.running is none and not @down.has(:worker(other)) { idle += 1 }
+    }
+
+    @idle_when_queued.push(idle)
+  }
+
+  for action in @workers[id].handle(@now, event) {
+    match action {
+      :send(message) => @send(message)
+      :wake_at(at) => @pending.push((at, :worker_timer(id, :wake)))
+      :run(job) => {
+        if event is :receive(:assign(_, some(_))) { @claimed.push(job) }
+        @waits.push(@now - job.arrival)
+        @pending.push((@now + job.work, :worker_timer(id, :done(job.id))))
+      }
+    }
+  }
+
+  true
+}
+
+// Returns false if the dispatcher is down.
+fn Model.tell_dispatcher(edit self, id: DispatcherId, event: dispatcher.Event) -> Bool {
+  if @down.has(:dispatcher(id)) { return false }
+  for action in @dispatchers[id].handle(@now, event) {
+    match action {
+      :send(message) => @send(message)
+      :wake_at(at) => @pending.push((at, :dispatcher_timer(id, :wake)))
+      :check_at(at, job) => @pending.push((at, :dispatcher_timer(id, :check(job))))
+    }
+  }
+
+  true
+}
+
+fn Model.send(edit self, message: Message) {
+  @sent.push(message)
+  delays: List<Duration> = match @network.carry(message) {
+    :lost => []
+    :once(delay) => [delay]
+    :twice(first, second) => [first, second]
+  }
+
+  if delays.is_empty() { @undelivered.push(message) }
+  for delay in delays { @pending.push((@now + delay, :delivery(message))) }
+}
+
+fn volunteered_in(messages: [Message]) -> Int {
+  messages.count(message => message is :to_dispatcher(_, :volunteer(_)))
+}
+
+fn loan_sizes_in(messages: [Message]) -> List<Int> {
+  messages.filter_map(message => {
+    :to_dispatcher(_, :lend(tokens)) = message else return none
+    Int(tokens.size)
+  })
+}
+
+fn Model.tally(self) -> Tally {
+  Tally {
+    turned_away: @turned_away.size,
+    claims: @claimed.size,
+    refusals: @sent.count(message => message is :to_dispatcher(_, :refuse(_))),
+    blind_placements: @sent.count(message => message is :to_worker(_, :assign(_, none))),
+    queued_beside_idle: @idle_when_queued.count(idle => idle > 0),
+    tokens_issued: volunteered_in(@sent),
+    tokens_lent: loan_sizes_in(@sent).sum(),
+    tokens_lost: volunteered_in(@undelivered) + loan_sizes_in(@undelivered).sum(),
+    messages: @sent.size,
+  }
+}
+
+fn Model.jobs(self) -> Counts {
+  statuses = @dispatchers.flat_map(node => node.ledger.open.values())
+  Counts {
+    accepted: @dispatchers.sum(node => node.ledger.accepted),
+    waiting: statuses.count(status => status == :waiting),
+    running: statuses.count(status => status == :running),
+    finished: @dispatchers.sum(node => node.ledger.finished),
+    in_doubt: statuses.count(status => status == :in_doubt),
+  }
+}
+
+fn Model.lost_jobs(self) -> Int {
+  @crashed_with.size + @undelivered.count(
+    message => message is :to_worker(_, :assign(_, _)) | :to_dispatcher(_, :refuse(_))
+  )
+}
+
+// The shortest wait that at least this share of the jobs didn't exceed.
+fn Model.percentile(self, percent: Int) -> Duration? {
+  for index, wait in @waits.sorted() {
+    if (index + 1) * 100 >= @waits.size * percent { return wait }
+  }
+
+  none
+}
+
+fn Model.summary_of_waits(self) -> Waits? {
+  longest = try @waits.max()
+  Waits {
+    mean: 1us * (@waits.sum(wait => wait.micros()) / @waits.size),
+    median: try @percentile(50),
+    p95: try @percentile(95),
+    p99: try @percentile(99),
+    longest,
+  }
+}
+
+// The audit covers the idleness.
+fn Model.expect_to_match(self, outcome: Outcome) {
+  expect outcome.tally == @tally()
+  expect outcome.jobs == @jobs()
+  expect outcome.lost_jobs == @lost_jobs()
+  expect outcome.waits == @summary_of_waits()
+}
+
+test "in any storm, the figures are those of a plain simulator" (storm: Storm) {
+  Model.after_run(storm.scenario(), storm.policy)
+    .expect_to_match(run(storm.scenario(), storm.policy))
+}
+
+test "so they are in a larger cluster, where everything that's counted happens" {
+  setup = Scenario {
+    workers: 24,
+    dispatchers: 3,
+    duration: 4s,
+    load: 80,
+    latency: 2ms,
+    token_loss: 15,
+    token_duplicates: 30,
+    job_loss: 3,
+    worker_restarts: 10,
+    dispatcher_restarts: 6,
+    downtime: 200ms,
+  }
+
+  model = Model.after_run(setup, :trading)
+  model.expect_to_match(run(setup, :trading))
+
+  tally = model.tally()
+  expect [tally.turned_away, tally.claims, tally.refusals, tally.blind_placements].all(n => n > 0)
+  expect loan_sizes_in(model.undelivered).any(size => size > 1)
+  expect model.idle_when_queued.has(0) and model.idle_when_queued.has(1)
+  expect 0 < model.crashed_with.size < model.lost_jobs()
 }
