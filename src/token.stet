@@ -9,6 +9,14 @@ pub fn Number.is_newer_than(self, other: Number) -> Bool {
   @boot > other.boot or (@boot == other.boot and @serial > other.serial)
 }
 
+// The claims about tokens lean on `is_newer_than`, so this shows that it puts all numbers in one
+// order. Issuer.issue shows that this is the order in which they were issued.
+pub proof fn numbers_are_ordered(a: Number, b: Number, c: Number) {
+  claim (a != b) == (a.is_newer_than(b) or b.is_newer_than(a))
+  claim not (a.is_newer_than(b) and b.is_newer_than(a))
+  claim if a.is_newer_than(b) and b.is_newer_than(c) { a.is_newer_than(c) }
+}
+
 // `expires` is when the worker will replace the token if it's still idle. That only spares
 // dispatchers a wasted trip: whether a token is good depends on its number, and on no clock.
 pub data Token { worker: WorkerId, number: Number, expires: Duration }

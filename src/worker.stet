@@ -38,11 +38,18 @@ pub type Worker {
 
 pub fn Worker.new(id: WorkerId, config: Config, rng: Rng) -> Worker { Worker { id, config, rng } }
 
+pub spec fn Action.is_offer(self) -> Bool { self is :send(:to_dispatcher(_, :volunteer(_))) }
+
+// Whether a job that came with this token now would claim the worker.
+pub spec fn Worker.is_claimed_by(self, token: Token) -> Bool {
+  token.worker == @id and @issuer.is_open and @issuer.issued.last() == token.number
+}
+
 pub fn Worker.handle(edit self, now: Duration, event: Event) -> List<Action> {
   // A job with a token starts at once if the token is this worker's newest, and is still open.
   // Otherwise it goes back to its dispatcher.
   claim if event is :receive(:assign(job, some(token))) {
-    if token.worker == @id and old @issuer.is_open and (old @issuer.issued).last() == token.number {
+    if (old self).is_claimed_by(token) {
       @running == job
         and result.has(:run(job))
         and @issuer.honored == old @issuer.honored + [token.number]
@@ -52,6 +59,41 @@ pub fn Worker.handle(edit self, now: Duration, event: Event) -> List<Action> {
         and @queue.items() == (old @queue).items()
     }
   }
+
+  // A token that goes out has just been issued, and is good. It goes to a dispatcher that exists,
+  // and lasts for one lease, at whose end the worker asks to be woken.
+  claim every action in result {
+    if action is :send(:to_dispatcher(holder, :volunteer(token))) {
+      @is_claimed_by(token)
+        and @issuer.issued == old @issuer.issued + [token.number]
+        and holder < @config.dispatchers
+        and (@config.lease is some(lease) and token.expires == now + lease)
+        and token.expires == @renew_at
+        and result.has(:wake_at(token.expires))
+    }
+  }
+
+  // A worker with a lease sends one token when it boots, runs out of work or is woken idle after
+  // its token has expired, and none at any other time.
+  claim result.count(action => action.is_offer())
+    == if @config.lease is not none
+        and @running is none
+        and (event is :boot
+          or old @running is not none
+          or (event is :wake and now >= old @renew_at)) {
+            1
+          } else {
+            0
+          }
+
+  // Until then its token stays good, unless it gets a job or restarts.
+  claim if @running is none and event is not :boot and not result.any(action => action.is_offer()) {
+    @issuer.is_open == old @issuer.is_open
+      and @issuer.issued == old @issuer.issued
+      and @renew_at == old @renew_at
+  }
+
+  claim @id == old @id and @config == old @config
 
   // Not even a restart wipes the history that the Issuer's claims are about.
   claim (old @issuer.honored).is_prefix_of(@issuer.honored)
