@@ -35,6 +35,7 @@ pub type Worker {
   claim @running is not none or @queue.is_empty()
   // No token can claim a busy worker.
   claim @running is none or not @issuer.is_open
+  claim every id in @queued_ids { @queue.items().any(job => job.id == id) }
 
 pub fn Worker.new(id: WorkerId, config: Config, rng: Rng) -> Worker { Worker { id, config, rng } }
 
@@ -43,6 +44,15 @@ pub spec fn Action.is_offer(self) -> Bool { self is :send(:to_dispatcher(_, :vol
 // Whether a job that came with this token now would claim the worker.
 pub spec fn Worker.is_claimed_by(self, token: Token) -> Bool {
   token.worker == @id and @issuer.is_open and @issuer.issued.last() == token.number
+}
+
+// The jobs that are here, in the order in which they run.
+pub spec fn Worker.jobs(self) -> [Job] {
+  if @running is some(job) { [job] + @queue.items() } else { @queue.items() }
+}
+
+pub spec fn Worker.is_finished_by(self, event: Event) -> Bool {
+  event is :done(id) and @running?.id == id
 }
 
 pub fn Worker.handle(edit self, now: Duration, event: Event) -> List<Action> {
@@ -91,6 +101,56 @@ pub fn Worker.handle(edit self, now: Duration, event: Event) -> List<Action> {
     @issuer.is_open == old @issuer.is_open
       and @issuer.issued == old @issuer.issued
       and @renew_at == old @renew_at
+  }
+
+  // A job that isn't refused joins the end of the line, and stays until it's done or the worker
+  // restarts.
+  claim @jobs() == match event {
+    :receive(:assign(job, none)) => (old self).jobs() + [job]
+    :receive(:assign(job, some(token))) if (old self).is_claimed_by(token) => [job]
+    :done(_) if (old self).is_finished_by(event) => (old @queue).items()
+    :boot => []
+    else => (old self).jobs()
+  }
+
+  // A job is run as it reaches the head of the line, and at no other time.
+  claim result.count(action => action is :run(_))
+    == if @running is not none and (old @running is none or (old self).is_finished_by(event)) {
+      1
+    } else {
+      0
+    }
+
+  claim every action in result {
+    if action is :run(job) { @running == job }
+  }
+
+  // No job is both kept and passed on.
+  claim every action in result {
+    if action is :send(:to_worker(_, :assign(_, _)) | :to_dispatcher(_, :refuse(_))) {
+      event is :receive(:assign(_, some(token))) and not (old self).is_claimed_by(token)
+    }
+  }
+
+  // Every report is true when it's sent, and a job's start and end are reported to its dispatcher.
+  claim every action in result {
+    if action is :send(:to_dispatcher(_, :report(id, progress))) {
+      match progress {
+        :waiting => @queue.items().any(job => job.id == id)
+        :started => @running?.id == id
+        :finished => event == :done(id) and (old self).is_finished_by(event)
+      }
+    }
+  }
+
+  claim every action in result {
+    if action is :run(job) {
+      result.has(:send(:to_dispatcher(job.door, :report(job.id, :started))))
+    }
+  }
+
+  claim if (old self).is_finished_by(event) and old @running is some(job) {
+    result.has(:send(:to_dispatcher(job.door, :report(job.id, :finished))))
   }
 
   claim @id == old @id and @config == old @config
