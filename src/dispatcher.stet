@@ -46,6 +46,14 @@ pub fn Dispatcher.new(id: DispatcherId, config: Config, rng: Rng) -> Dispatcher 
 
 pub spec fn Action.is_blind(self) -> Bool { self is :send(:to_worker(_, :assign(_, none))) }
 
+pub spec fn Action.is_placement(self) -> Bool { self is :send(:to_worker(_, :assign(_, _))) }
+
+pub spec fn Action.is_loan(self) -> Bool { self is :send(:to_dispatcher(_, :lend(_))) }
+
+pub spec fn Action.spent(self) -> Token? {
+  if self is :send(:to_worker(_, :assign(_, token))) { token } else { none }
+}
+
 pub spec fn Action.spends(self, token: Token) -> Bool {
   self is :send(:to_worker(worker, :assign(_, some(spent))))
     and spent == token
@@ -64,6 +72,18 @@ pub spec fn brings_newer(message: ToDispatcher, token: Token) -> Bool {
   }
 }
 
+pub spec fn brings(message: ToDispatcher, token: Token) -> Bool {
+  match message {
+    :volunteer(other) => other == token
+    :lend(others) => others.has(token)
+    else => false
+  }
+}
+
+pub spec fn Event.brings(self, token: Token) -> Bool {
+  self is :receive(message) and brings(message, token)
+}
+
 pub fn Dispatcher.handle(edit self, now: Duration, event: Event) -> List<Action> {
   // No job is placed blindly, or kept waiting, while a token is left.
   claim if @shelf.has_available(now) {
@@ -78,6 +98,42 @@ pub fn Dispatcher.handle(edit self, now: Duration, event: Event) -> List<Action>
       or event is :boot
       or (event is :receive(message) and brings_newer(message, token))
       or result.any(action => action.spends(token) or action.lends(token))
+  }
+
+  // A token that reaches the dispatcher is shelved or spent, unless one that's at least as new is.
+  claim every token: Token {
+    if event.brings(token) {
+      @shelf.covers(token)
+        or result.any(action => action.spent() is some(spent) and spent.covers(token))
+    }
+  }
+
+  // No token is made up, and a restart leaves none.
+  claim every worker, token in @shelf.tokens {
+    event is not :boot and ((old @shelf.tokens).get(worker) == token or event.brings(token))
+  }
+
+  // A token that's spent was here and unexpired. It goes to its own worker with one job, and is
+  // gone.
+  claim every action in result {
+    if action.spent() is some(token) {
+      ((old @shelf.tokens).get(token.worker) == token or event.brings(token))
+        and token.expires > now
+        and action.spends(token)
+        and result.count(other => other.spends(token)) == 1
+        and not @shelf.tokens.has(token.worker)
+    }
+  }
+
+  // A token that's lent was here, goes to the peer that asked, and is neither kept nor spent.
+  claim every action in result {
+    if action is :send(:to_dispatcher(peer, :lend(tokens))) {
+      (event is :receive(:borrow(borrower, _)) and peer == borrower) and every token in tokens {
+        (old @shelf.tokens).get(token.worker) == token
+          and not @shelf.tokens.has(token.worker)
+          and not result.any(other => other.spends(token))
+      }
+    }
   }
 
   // A job enters the ledger as it arrives, and stays there until it's reported finished.
@@ -104,7 +160,23 @@ pub fn Dispatcher.handle(edit self, now: Duration, event: Event) -> List<Action>
 }
 
 fn Dispatcher.receive(edit self, now: Duration, message: ToDispatcher) -> List<Action> {
-  claim every action in result { not action.is_blind() }
+  claim every action in result { not action.is_placement() }
+  claim every token: Token {
+    if brings(message, token) { @shelf.covers(token) }
+  }
+
+  claim every worker, token in @shelf.tokens {
+    (old @shelf.tokens).get(worker) == token or brings(message, token)
+  }
+
+  claim every action in result {
+    if action is :send(:to_dispatcher(peer, :lend(tokens))) {
+      (message is :borrow(borrower, _) and peer == borrower) and every token in tokens {
+        (old @shelf.tokens).get(token.worker) == token and not @shelf.tokens.has(token.worker)
+      }
+    }
+  }
+
   claim every worker, token in old @shelf.tokens {
     @shelf.tokens.get(worker) == token
       or token.expires <= now
@@ -132,7 +204,7 @@ fn Dispatcher.receive(edit self, now: Duration, message: ToDispatcher) -> List<A
 
 // Puts the job in line for a token, and asks peers for some if there's none here.
 fn Dispatcher.hold(edit self, now: Duration, job: Job) -> List<Action> {
-  claim every action in result { not action.is_blind() }
+  claim every action in result { not action.is_placement() and not action.is_loan() }
 
   until = now + @config.patience
   @held.push_back(Held { job, until })
@@ -175,7 +247,7 @@ fn Dispatcher.forget_old_arrivals(edit self, now: Duration) {
 }
 
 fn Dispatcher.check(edit self, now: Duration, id: JobId) -> List<Action> {
-  claim every action in result { not action.is_blind() }
+  claim every action in result { not action.is_placement() and not action.is_loan() }
 
   check = @follow_ups.check(now, id) else return []
   var actions: List<Action> = [:check_at(check.next, id)]
@@ -190,7 +262,7 @@ fn Dispatcher.check(edit self, now: Duration, id: JobId) -> List<Action> {
 
 // It may have missed news while it was down, so it asks after every job that it had sent.
 fn Dispatcher.recover(edit self, now: Duration) -> List<Action> {
-  claim every action in result { not action.is_blind() }
+  claim every action in result { not action.is_placement() and not action.is_loan() }
   claim @ledger.accepted == old @ledger.accepted
   claim every id, _ in old @ledger.open { @ledger.open.has(id) }
 
@@ -211,8 +283,35 @@ fn Dispatcher.place_held_jobs(edit self, now: Duration) -> List<Action> {
     @shelf.tokens.get(worker) == token or result.any(action => action.spends(token))
   }
 
+  claim every worker, token in @shelf.tokens { (old @shelf.tokens).get(worker) == token }
+  claim every action in result { not action.is_loan() }
+  claim every action in result {
+    if action.spent() is some(token) {
+      (old @shelf.tokens).get(token.worker) == token
+        and token.expires > now
+        and action.spends(token)
+        and result.count(other => other.spends(token)) == 1
+        and not @shelf.tokens.has(token.worker)
+    }
+  }
+
   var actions = List<Action>()
   while @held.first() is some(Held { job, until }) {
+    invariant every worker, token in @shelf.tokens { (old @shelf.tokens).get(worker) == token }
+    invariant every token: Token {
+      actions.count(action => action.spends(token))
+        <= if @shelf.tokens.has(token.worker) { 0 } else { 1 }
+    }
+
+    invariant every action in actions {
+      if action.spent() is some(token) {
+        (old @shelf.tokens).get(token.worker) == token
+          and token.expires > now
+          and action.spends(token)
+          and not @shelf.tokens.has(token.worker)
+      }
+    }
+
     token = @shelf.pop_freshest(now)
     if token is none and now < until { break }
     worker = token?.worker else @rng.below(@config.workers)

@@ -21,6 +21,10 @@ pub spec fn Shelf.has_available(self, now: Duration) -> Bool {
   any _, token in @tokens { token.expires > now }
 }
 
+pub spec fn Shelf.covers(self, token: Token) -> Bool {
+  @tokens.get(token.worker) is some(held) and held.covers(token)
+}
+
 pub fn Shelf.can_supply(self, now: Duration) -> Bool {
   claim result == @has_available(now)
 

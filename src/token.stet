@@ -25,6 +25,11 @@ pub spec fn Token.voids(self, other: Token) -> Bool {
   @worker == other.worker and @number.is_newer_than(other.number)
 }
 
+// Whether it's from the same worker, and at least as new.
+pub spec fn Token.covers(self, other: Token) -> Bool {
+  @worker == other.worker and not other.number.is_newer_than(@number)
+}
+
 // Numbers one worker's tokens, and decides which of them may claim it.
 pub type Issuer {
   latest: Number = Number { boot: 0, serial: 0 },
