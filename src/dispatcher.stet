@@ -84,13 +84,43 @@ pub spec fn Event.brings(self, token: Token) -> Bool {
   self is :receive(message) and brings(message, token)
 }
 
+// The job that this event gives the dispatcher to place.
+pub spec fn Event.job(self) -> Job? {
+  match self {
+    :arrive(job) | :receive(:refuse(job)) => job
+    else => none
+  }
+}
+
+pub spec fn Action.placed_jobs(self) -> [Job] {
+  if self is :send(:to_worker(_, :assign(job, _))) { [job] } else { [] }
+}
+
+// The jobs that these actions send to workers, in order.
+pub spec fn placed_jobs(actions: [Action]) -> [Job] {
+  actions.flat_map(action => action.placed_jobs())
+}
+
+pub spec fn spends_tokens_first(actions: [Action]) -> Bool {
+  every later in 0..actions.size {
+    every earlier in 0..later {
+      not actions[earlier].is_blind() or actions[later].spent() is none
+    }
+  }
+}
+
+pub spec fn Dispatcher.held_jobs(self) -> [Job] { @held.items().map(held => held.job) }
+
 pub fn Dispatcher.handle(edit self, now: Duration, event: Event) -> List<Action> {
   // No job is placed blindly, or kept waiting, while a token is left.
   claim if @shelf.has_available(now) {
     @held.is_empty() and every action in result { not action.is_blind() }
   }
 
-  // Nor is that achieved by throwing tokens away: short of a restart, one that goes is spent, lent,
+  // Nor does a job go blindly ahead of one that then gets a token.
+  claim spends_tokens_first(result)
+
+  // That isn't achieved by throwing tokens away: short of a restart, one that goes is spent, lent,
   // expired or void.
   claim every worker, token in old @shelf.tokens {
     @shelf.tokens.get(worker) == token
@@ -136,6 +166,24 @@ pub fn Dispatcher.handle(edit self, now: Duration, event: Event) -> List<Action>
     }
   }
 
+  // A job that arrives or is refused joins the end of the line. Each job in line is either sent
+  // once or still held, even across a restart, and no other job is sent.
+  claim placed_jobs(result) + @held_jobs()
+    == if event.job() is some(job) {
+      (old self).held_jobs() + [job]
+    } else {
+      (old self).held_jobs()
+    }
+
+  // Nor is a job held for ever. Its deadline is set as it joins the line, and the job at the head
+  // is never left past its deadline.
+  claim every held in @held.items() {
+    (old @held).items().has(held)
+      or (event.job() == held.job and held.until == now + @config.patience)
+  }
+
+  claim if @held.first() is some(head) { now < head.until }
+
   // A job enters the ledger as it arrives, and stays there until it's reported finished.
   claim @ledger.accepted == old @ledger.accepted + (if event is :arrive(_) { 1 } else { 0 })
   claim if event is :arrive(job) { @ledger.open.get(job.id) == :waiting }
@@ -161,6 +209,13 @@ pub fn Dispatcher.handle(edit self, now: Duration, event: Event) -> List<Action>
 
 fn Dispatcher.receive(edit self, now: Duration, message: ToDispatcher) -> List<Action> {
   claim every action in result { not action.is_placement() }
+  claim @held.items()
+    == if message is :refuse(job) {
+      (old @held).items() + [Held { job, until: now + @config.patience }]
+    } else {
+      (old @held).items()
+    }
+
   claim every token: Token {
     if brings(message, token) { @shelf.covers(token) }
   }
@@ -285,6 +340,10 @@ fn Dispatcher.place_held_jobs(edit self, now: Duration) -> List<Action> {
 
   claim every worker, token in @shelf.tokens { (old @shelf.tokens).get(worker) == token }
   claim every action in result { not action.is_loan() }
+  claim spends_tokens_first(result)
+  claim placed_jobs(result) + @held_jobs() == (old self).held_jobs()
+  claim every held in @held.items() { (old @held).items().has(held) }
+  claim if @held.first() is some(head) { now < head.until }
   claim every action in result {
     if action.spent() is some(token) {
       (old @shelf.tokens).get(token.worker) == token
@@ -297,6 +356,7 @@ fn Dispatcher.place_held_jobs(edit self, now: Duration) -> List<Action> {
 
   var actions = List<Action>()
   while @held.first() is some(Held { job, until }) {
+    invariant placed_jobs(actions) + @held_jobs() == (old self).held_jobs()
     invariant every worker, token in @shelf.tokens { (old @shelf.tokens).get(worker) == token }
     invariant every token: Token {
       actions.count(action => action.spends(token))
