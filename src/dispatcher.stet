@@ -191,6 +191,24 @@ pub fn Dispatcher.handle(edit self, now: Duration, event: Event) -> List<Action>
     @ledger.open.has(id) or event == :receive(:report(id, :finished))
   }
 
+  // Its status follows the news of it. With no news it can only become doubtful, when the job is
+  // checked on or the dispatcher restarts.
+  claim every id, status in old @ledger.open {
+    match event {
+      :receive(:report(about, progress)) if about == id =>
+        @ledger.open.get(id) == status.after(progress)
+      :receive(:refuse(job)) if job.id == id => @ledger.open.get(id) == status.after(:waiting)
+      :check(about) if about == id =>
+        @ledger.open.get(id) == status or @ledger.open.get(id) == :in_doubt
+      :boot => @ledger.open.get(id) == status or @ledger.open.get(id) == :in_doubt
+      else => @ledger.open.get(id) == status
+    }
+  }
+
+  claim every id, _ in @ledger.open {
+    (old @ledger.open).has(id) or (event is :arrive(job) and job.id == id)
+  }
+
   @forget_old_arrivals(now)
   actions: List<Action> = match event {
     :arrive(job) => {
@@ -320,6 +338,10 @@ fn Dispatcher.recover(edit self, now: Duration) -> List<Action> {
   claim every action in result { not action.is_placement() and not action.is_loan() }
   claim @ledger.accepted == old @ledger.accepted
   claim every id, _ in old @ledger.open { @ledger.open.has(id) }
+  claim every id: JobId {
+    @ledger.open.get(id) == (old @ledger.open).get(id)
+      or ((old @ledger.open).has(id) and @ledger.open.get(id) == :in_doubt)
+  }
 
   @shelf = Shelf()
   @arrivals.clear()

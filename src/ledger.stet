@@ -3,6 +3,16 @@ import ./protocol { JobId, Progress }
 
 pub type Status = waiting | running | in_doubt
 
+// What a job's status becomes on this news, or none if it has finished. A job never goes from
+// running back to waiting, so such news is old.
+pub spec fn Status.after(self, progress: Progress) -> Status? {
+  match progress {
+    :waiting if self != :running => :waiting
+    :waiting | :started => :running
+    :finished => none
+  }
+}
+
 pub data Counts {
   accepted: Int = 0,
   waiting: Int = 0,
@@ -36,6 +46,7 @@ pub fn Ledger.hear(edit self, id: JobId, progress: Progress) {
   // A job leaves the ledger only by finishing, which counts once.
   claim @open.has(id) == ((old @open).has(id) and progress != :finished)
   claim @accepted == old @accepted and @open.get(id) != :in_doubt
+  claim if (old @open).get(id) is some(status) { @open.get(id) == status.after(progress) }
   claim every other: JobId { other == id or @open.get(other) == (old @open).get(other) }
 
   status = @open.get(id) else return
@@ -60,6 +71,10 @@ pub fn Ledger.doubt(edit self, id: JobId) {
 pub fn Ledger.counts(self) -> Counts {
   // Every accepted job is counted as waiting, running, finished or in doubt.
   claim result.accepted == @accepted and result.add_up()
+  claim result.finished == @finished
+    and result.waiting == @open.values().count_of(:waiting)
+    and result.running == @open.values().count_of(:running)
+    and result.in_doubt == @open.values().count_of(:in_doubt)
 
   statuses = @open.values()
   Counts {
