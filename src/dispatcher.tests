@@ -69,6 +69,41 @@ test "a job that finds no token asks each peer at most once, and never its own d
   expect requests_in(dispatcher.react(0s, :arrive(job(2)))).sorted() == [(1, 2), (2, 2), (3, 2)]
 }
 
+test "each job asks just the given number of peers, and any peer is as likely as another" {
+  var dispatcher = holding([], Config { ..config, peers_to_ask: 2 }), asked = List<DispatcherId>()
+  for id in 0..900 {
+    requests = requests_in(dispatcher.react(0s, :arrive(job(id))))
+    expect requests.size == 2
+    asked += requests.map(request => request.0)
+  }
+
+  for peer in 1..=3 { expect 550 < asked.count(other => other == peer) < 650 }
+}
+
+test "a blind job is as likely to go to one worker as to another" {
+  var dispatcher = holding([], Config { ..config, workers: 3, patience: 0s })
+  actions = List.filled_by(900, id => dispatcher.react(0s, :arrive(job(id)))).flat_map(part => part)
+  for worker in 0..3 {
+    expect 250 < actions.count(action => action is :send(:to_worker(to, _)) and to == worker) < 350
+  }
+}
+
+test "a refused job that finds no token is held and asked for afresh, but isn't new traffic" {
+  var dispatcher = holding([token_of(5)], Config { ..config, peers_to_ask: 3 })
+  _ = dispatcher.react(0s, :arrive(job(1)))
+  actions = dispatcher.react(1s, :receive(:refuse(job(1))))
+  expect actions.has(:wake_at(3s)) and requests_in(actions).sorted() == [(1, 1), (2, 1), (3, 1)]
+  expect dispatcher.react(3s, :wake) == [placement(1, none)]
+}
+
+test "a request tells of the jobs in the last window, and since the last restart" {
+  var dispatcher = holding([], Config { ..config, dispatchers: 2, peers_to_ask: 1 })
+  for id in 1..=3 { _ = dispatcher.react(1s * id, :arrive(job(id))) }
+  expect requests_in(dispatcher.react(12s, :arrive(job(4)))) == [(1, 2)]
+  _ = dispatcher.react(12s, :boot)
+  expect requests_in(dispatcher.react(12s, :arrive(job(5)))) == [(1, 1)]
+}
+
 test "a lone dispatcher has nobody to ask" {
   var dispatcher = holding([], Config { ..config, dispatchers: 1, peers_to_ask: 2 })
   expect dispatcher.react(0s, :arrive(job(1))) == [:wake_at(2s)]
@@ -96,6 +131,16 @@ test "a loan serves the held jobs, and the rest is kept for later" {
   expect dispatcher.react(1s, :receive(:lend([token_of(5), token_of(6)])))
     == [placement(1, token_of(6))]
   expect dispatcher.react(1s, :arrive(job(2))) == [placement(2, token_of(5))]
+}
+
+test "half of any number of tokens is lent, rounded up, and the borrower takes them all in" {
+  count = each(1..=12)
+  var lender = holding(List.filled_by(count, worker => token_of(worker))), borrower = holding([])
+  [:send(:to_dispatcher(_, loan))] =
+    lender.handle(0s, :receive(:borrow(2, 1))) else panic("expected a loan")
+  _ = borrower.handle(0s, :receive(loan))
+  expect lender.shelf.tokens.size == count / 2
+  expect borrower.shelf.tokens.size == count - count / 2
 }
 
 // Has sent job 1 to worker 5 at 0s.
@@ -141,4 +186,20 @@ test "a held job survives a restart" {
   _ = dispatcher.handle(0s, :arrive(job(1)))
   expect dispatcher.handle(1s, :boot) == [:wake_at(2s)]
   expect dispatcher.handle(5s, :boot).has(placement(1, none))
+}
+
+test "a restart sets the timer of every held job again" {
+  var dispatcher = holding([])
+  for id in 0..2 { _ = dispatcher.handle(1s * id, :arrive(job(id))) }
+  expect dispatcher.handle(1s, :boot) == [:wake_at(2s), :wake_at(3s)]
+}
+
+test "a refusal settles a doubt, and the worker that refused isn't asked again" {
+  var dispatcher = holding([token_of(5)])
+  _ = dispatcher.handle(0s, :arrive(job(1)))
+  for at in [10s, 11s] { _ = dispatcher.handle(at, :check(1)) }
+  expect dispatcher.ledger.counts() == Counts { accepted: 1, in_doubt: 1 }
+  _ = dispatcher.handle(21s, :receive(:refuse(job(1))))
+  expect dispatcher.ledger.counts() == Counts { accepted: 1, waiting: 1 }
+  expect dispatcher.handle(22s, :check(1)).is_empty()
 }
