@@ -20,6 +20,20 @@ test "jobs are lost at their own rate, and never duplicated" {
   expect not seen.any(fate => fate is :twice(_, _))
 }
 
+test "so are the messages about jobs" {
+  message: Message = each(:to_worker(0, :inquire(1, 0)), :to_dispatcher(0, :report(1, :finished)))
+  seen = fates(faulty, message)
+  expect 400 < seen.count(fate => fate is :lost) < 600
+  expect not seen.any(fate => fate is :twice(_, _))
+}
+
+test "each copy of a duplicate has a delay of its own, in the usual range" {
+  config = Config { latency: 10us, token_duplicates: 100 }
+  seen = fates(config, :to_dispatcher(0, :volunteer(token_of(1))))
+  expect Set.of(seen).size == 11 * 11
+  expect seen.all(fate => fate is :twice(a, b) and 5us <= min(a, b) and max(a, b) <= 15us)
+}
+
 test "delays range from half the latency to one and a half times it" {
   seen = fates(Config { latency: 10us }, :to_worker(0, :inquire(1, 0)))
   delays = seen.filter_map(fate => if fate is :once(delay) { delay } else { none })

@@ -60,6 +60,20 @@ test "a seed repeats its run, and another doesn't" {
   expect run(calm, :trading) != run(Scenario { ..calm, seed: 2 }, :trading)
 }
 
+test "no two dispatchers or seeds make the same random choices" {
+  var placements = Set<List<dispatcher.Action>>(), fates = Set<List<network.Fate>>()
+  for seed in 1..=2 {
+    var world = Simulation(Scenario { ..calm, seed }, :random)
+    fates.add(List.filled_by(9, _ => world.network.carry(:to_worker(0, :inquire(0, 0)))))
+    for edit node in world.dispatchers {
+      actions = List.filled_by(9, id => node.handle(0s, :arrive(samples.job(id))))
+      placements.add(actions.flat_map(part => part))
+    }
+  }
+
+  expect placements.size == 2 * 6 and fates.size == 2
+}
+
 test "a worker's crash loses jobs, and only those come to be doubted" {
   outcome = run(Scenario { ..calm, worker_restarts: 30 }, each(Policy.all))
   expect 0 < outcome.jobs.in_doubt <= outcome.lost_jobs

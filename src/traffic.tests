@@ -24,6 +24,14 @@ test "skew sets each door's share" {
   }
 }
 
+test "a job that's too long to count outlasts any run" {
+  var traffic = Traffic(Config { ..config, mean_work: eternity }, random.new(1))
+  works = List.filled_by(1000, _ => traffic.next_job()?.work)
+
+  // An exponential time is above its mean 37% of the time.
+  expect 320 < works.count(work => work == eternity) < 420
+}
+
 test "at a rate of zero, nothing comes" {
   var traffic = Traffic(Config { ..config, jobs_per_second: 0 }, random.new(1))
   expect traffic.next_job() is none

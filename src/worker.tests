@@ -63,6 +63,15 @@ test "an idle worker replaces its token when the lease ends" {
   expect worker.handle(20s, :wake).is_empty()
 }
 
+test "a token is as likely to go to one dispatcher as to another" {
+  var worker = new_worker()
+  actions = List.filled_by(900, lease => worker.handle(10s * lease, :wake)).flat_map(part => part)
+  for holder in 0..3 {
+    offers = actions.count(action => action is :send(:to_dispatcher(to, _)) and to == holder)
+    expect 250 < offers < 350
+  }
+}
+
 test "a restart loses the jobs, and voids the tokens" {
   var worker = new_worker()
   earlier = only_token(worker.handle(0s, :boot))
