@@ -1,3 +1,5 @@
+import sim
+import tasks
 import ./samples { job }
 
 fn waits_of(seconds: [Int]) -> Waits? {
@@ -17,6 +19,17 @@ expect waits_of([7]) == Waits { mean: 7s, median: 7s, p95: 7s, p99: 7s, longest:
 
 expect waits_of(List.filled_by(200, i => 200 - i))
   == Waits { mean: 100.5s, median: 100s, p95: 190s, p99: 198s, longest: 200s }
+
+test "the run stops if a job starts twice, or after it was lost" {
+  sim.allow_panics(1)
+  var meter = Meter()
+  meter.accept(job(1))
+  if each(false, true) { meter.lose(job(1)) } else { meter.start(job(1)) }
+  expect tasks.isolated(() => {
+    var own = copy meter
+    own.start(job(1))
+  }) fails tasks.StopReport { .. }
+}
 
 test "idleness is unused only as far as there are jobs to fill it" {
   var meter = Meter()

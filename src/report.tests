@@ -5,6 +5,9 @@ import ./simulation { Tally }
 expect milliseconds(none) == "-" and milliseconds(1_234_005us) == "1,234.005ms"
 expect percentage(0, 0) == "-"
 
+expect title(Scenario { workers: 2, dispatchers: 1, duration: 3s, load: 4.5, skew: 6, seed: 7 })
+  == "2 workers and 1 dispatcher for 3s, at 4.5% load with skew 6 (seed 7)"
+
 test "each figure is in its own row" {
   outcome = Outcome {
     policy: :trading,

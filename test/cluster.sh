@@ -29,6 +29,16 @@ check_each_policy_improves "unused while jobs waited"
 { row accepted; row "queued while a worker was idle"; } |
   awk '{ jobs[NR] = $3 } END { exit !(NR == 2 && jobs[2] * 20 < jobs[1]) }'
 
+# README.md shows how this report begins.
+sed -n '/^    500 workers/,/^    .*turned away/s/^\(    \)\{0,1\}//p' "$(dirname "$0")/../README.md" > shown
+test -s shown
+head -n "$(wc -l < shown)" report | diff shown -
+
 # Full shelves, and then one long queue.
 simulate --workers 50000 --dispatchers 2 --duration 50ms
 simulate --workers 1 --load 100000 --duration 5s
+
+# A report that can't be written is an error.
+code=0
+"$PROGRAM" --duration 1ms > /dev/full || code=$?
+test "$code" = 1
