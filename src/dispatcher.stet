@@ -175,8 +175,11 @@ pub fn Dispatcher.handle(edit self, now: Duration, event: Event) -> List<Action>
       (old self).held_jobs()
     }
 
-  // Nor is a job held for ever. Its deadline is set as it joins the line, and the job at the head
-  // is never left past its deadline.
+  // Nor is one passed to a peer.
+  claim every action in result { action is not :send(:to_dispatcher(_, :refuse(_))) }
+
+  // A job's deadline is set as it joins the line, and no event leaves the job at the head past its
+  // deadline.
   claim every held in @held.items() {
     (old @held).items().has(held)
       or (event.job() == held.job and held.until == now + @config.patience)

@@ -46,6 +46,11 @@ pub spec fn Worker.is_claimed_by(self, token: Token) -> Bool {
   token.worker == @id and @issuer.is_open and @issuer.issued.last() == token.number
 }
 
+// Whether the worker would be without a current token, if this event left it idle.
+pub spec fn Worker.needs_token(self, now: Duration, event: Event) -> Bool {
+  event is :boot or @running is not none or (event is :wake and now >= @renew_at)
+}
+
 // The jobs that are here, in the order in which they run.
 pub spec fn Worker.jobs(self) -> [Job] {
   if @running is some(job) { [job] + @queue.items() } else { @queue.items() }
@@ -85,16 +90,9 @@ pub fn Worker.handle(edit self, now: Duration, event: Event) -> List<Action> {
 
   // A worker with a lease sends one token when it boots, runs out of work or is woken idle after
   // its token has expired, and none at any other time.
-  claim result.count(action => action.is_offer())
-    == if @config.lease is not none
-        and @running is none
-        and (event is :boot
-          or old @running is not none
-          or (event is :wake and now >= old @renew_at)) {
-            1
-          } else {
-            0
-          }
+  claim result.count(action => action.is_offer()) <= 1
+  claim result.any(action => action.is_offer())
+    == (@config.lease is not none and @running is none and (old self).needs_token(now, event))
 
   // Until then its token stays good, unless it gets a job or restarts.
   claim if @running is none and event is not :boot and not result.any(action => action.is_offer()) {
@@ -114,12 +112,9 @@ pub fn Worker.handle(edit self, now: Duration, event: Event) -> List<Action> {
   }
 
   // A job is run as it reaches the head of the line, and at no other time.
-  claim result.count(action => action is :run(_))
-    == if @running is not none and (old @running is none or (old self).is_finished_by(event)) {
-      1
-    } else {
-      0
-    }
+  claim result.count(action => action is :run(_)) <= 1
+  claim result.any(action => action is :run(_))
+    == (@running is not none and (old @running is none or (old self).is_finished_by(event)))
 
   claim every action in result {
     if action is :run(job) { @running == job }
