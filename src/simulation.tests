@@ -163,6 +163,14 @@ test "both copies of a duplicated token arrive, so the second can be spent in va
   expect world.tally.tokens_issued == 1 and world.tally.claims == 1 and world.tally.refusals == 1
 }
 
+test "in a quiet cluster, the dispatchers hold about one token for each node" {
+  setup = Scenario { ..calm, workers: 100, dispatchers: 50, load: 10 }
+  var world = Simulation(setup, each(:tokens, :trading))
+  world.run_until(3s)
+  shelved = world.dispatchers.sum(node => node.shelf.tokens.size)
+  expect shelved < 2 * (100 + 50)
+}
+
 // A small cluster with any mix of faults, up to losing everything.
 type Few = Int where 0 <= it <= 4
 
