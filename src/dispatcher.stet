@@ -143,6 +143,9 @@ pub fn Dispatcher.handle(edit self, now: Duration, event: Event) -> List<Action>
     event is not :boot and ((old @shelf.tokens).get(worker) == token or event.brings(token))
   }
 
+  // Expired tokens don't pile up: one is here only if this event brought it.
+  claim every _, token in @shelf.tokens { token.expires > now or event.brings(token) }
+
   // A token that's spent was here and unexpired. It goes to its own worker with one job, and is
   // gone.
   claim every action in result {
