@@ -216,6 +216,7 @@ pub fn Dispatcher.handle(edit self, now: Duration, event: Event) -> List<Action>
   }
 
   @forget_old_arrivals(now)
+  @shelf.drop_expired(now)
   actions: List<Action> = match event {
     :arrive(job) => {
       @ledger.accept(job.id)

@@ -72,7 +72,7 @@ pub fn Shelf.pop_freshest(edit self, now: Duration) -> Token? {
   @tokens.swap_remove(worker)
 }
 
-fn Shelf.drop_expired(edit self, now: Duration) {
+pub fn Shelf.drop_expired(edit self, now: Duration) {
   claim every worker, token in old @tokens { token.expires <= now or @tokens.get(worker) == token }
   claim every worker, token in @tokens {
     token.expires > now and (old @tokens).get(worker) == token
