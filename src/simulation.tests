@@ -171,6 +171,19 @@ test "in a quiet cluster, the dispatchers hold about one token for each node" {
   expect shelved < 2 * (100 + 50)
 }
 
+test "a long lease doesn't fill the agenda with a timer for each job" {
+  var world = Simulation(Scenario { ..calm, load: 50, lease: 1h }, :tokens)
+  world.run_until(10s)
+  expect world.agenda.items().size < 10 * 60
+}
+
+test "nor does each restart of a dispatcher add a timer for each job in doubt" {
+  setup = Scenario { ..calm, dispatchers: 1, dispatcher_restarts: 60, downtime: 50ms }
+  var world = Simulation(setup, :random)
+  world.run_until(10s)
+  expect world.agenda.items().size < 10 * 60 + 2 * world.dispatchers[0].ledger.open.size
+}
+
 // A small cluster with any mix of faults, up to losing everything.
 type Few = Int where 0 <= it <= 4
 
