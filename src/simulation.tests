@@ -324,6 +324,22 @@ test "once a storm's traffic stops, every job ends up finished or in doubt" (sto
   }
 }
 
+// An event that's due soon can't pile up, since it's soon gone. One that's far off can.
+test "in any storm, nothing but outages is planned twice for the far future" (storm: Storm) {
+  setup = Scenario { ..storm.scenario(), duration: 10s }
+  soon = setup.dispatcher_config(storm.policy).follow_up.first_inquiry
+  var world = Simulation(setup, storm.policy)
+  for second in 1..=10 {
+    world.run_until(1s * second)
+    var agenda = copy world.agenda, far_off = Set<Event>()
+    while agenda.pop_before(24h) is some((at, event)) {
+      if at <= world.now + soon or event is :crash(_) | :recovery(_) { continue }
+      expect not far_off.has(event)
+      far_off.add(event)
+    }
+  }
+}
+
 // A slow, plain simulator. It starts from the real one's nodes, network, traffic and first events,
 // and shares none of its logic. It keeps lists of what happened, and counts them only at the end.
 data Model {
