@@ -42,9 +42,19 @@ type Event =
   | crash(Node)
   | recovery(Node)
 
+// The node that set this timer, if it can be canceled. A node's crash does that, and so does a
+// worker's next `wake_at`.
+fn timer_owner(event: Event) -> Node? {
+  match event {
+    :worker_timer(id, :wake) => :worker(id)
+    :dispatcher_timer(id, _) => :dispatcher(id)
+    else => none
+  }
+}
+
 type Simulation {
   now: Duration = 0s,
-  agenda: Agenda<Event> = Agenda(),
+  agenda: Agenda<Event, Node> = Agenda(timer_owner),
   traffic: Traffic,
   network: Network,
   workers: List<Worker>,
@@ -113,7 +123,7 @@ fn Simulation.apply(edit self, at: Duration, event: Event) {
     :arrival(job) => @admit(job)
     :delivery(message) => @deliver(message)
     :worker_timer(id, timer) => if @is_up(:worker(id)) { @step_worker(id, timer) }
-    :dispatcher_timer(id, timer) => if @is_up(:dispatcher(id)) { @step_dispatcher(id, timer) }
+    :dispatcher_timer(id, timer) => @step_dispatcher(id, timer)
     :crash(node) => @crash(node)
     :recovery(node) => @recover(node)
   }
@@ -128,6 +138,7 @@ fn Simulation.crash(edit self, node: Node) {
     for job in @workers[id].queue { @meter.lose(job) }
   }
 
+  @agenda.cancel(node)
   @outages.increment(node)
 }
 
@@ -175,7 +186,10 @@ fn Simulation.step_worker(edit self, id: WorkerId, event: worker.Event) {
   for action in actions {
     match action {
       :send(message) => @send(message)
-      :wake_at(at) => @agenda.add(at, :worker_timer(id, :wake))
+      :wake_at(at) => {
+        @agenda.cancel(:worker(id))
+        @agenda.add(at, :worker_timer(id, :wake))
+      }
       :run(job) => {
         if event is :receive(:assign(_, some(_))) { @tally.claims += 1 }
         @meter.start(job)

@@ -392,6 +392,7 @@ fn Model.apply(edit self, event: Event) {
     :dispatcher_timer(id, timer) => _ = @tell_dispatcher(id, timer)
     :crash(node) => {
       @down.push(node)
+      @pending.retain(next => not (next.1 is :dispatcher_timer(id, _) and node == :dispatcher(id)))
       :worker(id) = node else return
       if @workers[id].running is some(job) { @crashed_with.push_unique(job) }
       for job in @workers[id].queue { @crashed_with.push_unique(job) }
@@ -421,7 +422,10 @@ fn Model.tell_worker(edit self, id: WorkerId, event: worker.Event) -> Bool {
   for action in @workers[id].handle(@now, event) {
     match action {
       :send(message) => @send(message)
-      :wake_at(at) => @pending.push((at, :worker_timer(id, :wake)))
+      :wake_at(at) => {
+        @pending.retain(next => next.1 != :worker_timer(id, :wake))
+        @pending.push((at, :worker_timer(id, :wake)))
+      }
       :run(job) => {
         if event is :receive(:assign(_, some(_))) { @claimed.push(job) }
         @waits.push(@now - job.arrival)

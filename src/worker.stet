@@ -19,7 +19,7 @@ pub type Event =
 pub type Action =
   | send(Message)
   | run(Job)           // Answer with `done`.
-  | wake_at(Duration)  // Answer with `wake`.
+  | wake_at(Duration)  // Answer with `wake`. It replaces any earlier request.
 
 pub type Worker {
   id: WorkerId,
