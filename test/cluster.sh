@@ -42,3 +42,9 @@ simulate --workers 1 --load 100000 --duration 5s
 code=0
 "$PROGRAM" --duration 1ms > /dev/full || code=$?
 test "$code" = 1
+
+# So is a scenario that no machine has the memory for.
+code=0
+"$PROGRAM" --worker-restarts 10000000000000000 > report || code=$?
+test "$code" = 102
+test ! -s report
