@@ -3,9 +3,11 @@
 ## Open questions
 SPEC.md is a brief. These readings of it are ours, and the owner may want others.
 - **What happens to a job that comes with a void token?** The worker hands it back, even if it is idle, and the dispatcher places it again. Keeping it would let a void token do what a good one does.
-- **Who is a "quieter" peer?** One that has accepted fewer jobs lately than the dispatcher that asks.
+- **Who is a "quieter" peer?** One that has accepted fewer jobs lately than the dispatcher that asks. A busier peer lends nothing, even if it has tokens to spare, so trading helps less when traffic is even: the mean wait is 11ms at `--skew 0`, and 5ms by default.
 - **Whose doubt is "in doubt"?** The dispatcher's. It counts its jobs by what it has heard, so a job in doubt may be lost, or may have run.
 - **Is a job in doubt tried again?** No, since it might then run twice.
+- **Can a job that finished unheard leave doubt?** No. Workers forget finished jobs, so the dispatcher asks after it for good, and again at each restart. With `--dispatchers 1`, random placement ends with 6,634 jobs in doubt, though only 409 were lost. Workers could remember recent results instead.
+- **Should the waits include jobs that haven't started?** They don't, so an overloaded run looks better than it is. At `--load 120`, they leave out about one job in six. The run could drain instead, or count those jobs' waits so far.
 
 ## Rules that must always hold
 1. A token claims its worker at most once.
@@ -25,7 +27,7 @@ SPEC.md is a brief. These readings of it are ours, and the owner may want others
 - A dispatcher first asks after a job five job times and five round trips after sending it, and then whenever the job's age doubles. Until then, a lost job still counts as waiting or running. Any news settles a doubt.
 - A worker's crash loses its jobs. A dispatcher's crash loses its tokens, but not its records or the jobs that it holds.
 - A dispatcher that is down accepts no jobs and hears no news. Overlapping crashes of one node make one longer outage.
-- Arrivals are Poisson, and job times are exponential.
+- Arrivals are Poisson, and job times are exponential. Both are rounded to the microsecond, so `--job-time 1us` brings 4% less work than `--load` asks for. From 5us up, the gap is under 0.2%.
 - A run starts with every worker idle and stops at `--duration`, with no warm-up and no draining.
 - A refused job counts as one more placement each time that it's sent again.
 - Tokens are counted one by one, each time that they're lent or lost. One that reaches a dispatcher that is down is "lost on the way", and so is each copy of a duplicate.
