@@ -23,6 +23,8 @@ pub data Counts {
 
 pub spec fn Counts.add_up(self) -> Bool { @accepted == @waiting + @running + @finished + @in_doubt }
 
+pub fn Counts.are_settled(self) -> Bool { @waiting == 0 and @running == 0 }
+
 pub type Ledger {
   pub readonly accepted: Int = 0,
   pub readonly finished: Int = 0,

@@ -62,3 +62,19 @@ test "a value that makes no sense is refused, by its option's name" with scenari
     }
   })
 }
+
+test "--drain lets the run go on" with scenarios {
+  setup = Scenario { workers: 9, dispatchers: 3, duration: 2s, load: 120, drain: true }
+  stdout = report.render(setup, Policy.all.map(policy => simulation.run(setup, policy)))
+  with_tool(() => {
+    expect run_command("--workers 9 --dispatchers 3 --duration 2s --load 120 --drain")
+      == CommandResult { stdout }
+  })
+}
+
+test "a drain that would outlast the clock is an error" with scenarios {
+  with_tool(() => {
+    ended = run_command("--workers 1 --job-time 9000y --duration 9000y --load 3000 --drain")
+    expect ended.exit_code == 2 and ended.stdout == "" and ended.stderr.contains("36,000 years")
+  })
+}

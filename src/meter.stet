@@ -14,6 +14,7 @@ pub type Meter {
   pub idle_workers: Size = 0,
   pub readonly idleness: Idleness = Idleness {},
   pub readonly lost_jobs: Int = 0,
+  pub readonly live_jobs: Size = 0,  // accepted, and neither finished nor lost
 }
 
 pub fn Meter.new() -> Meter { Meter {} }
@@ -28,17 +29,23 @@ pub fn Meter.advance(edit self, now: Duration) {
   @now = now
 }
 
-pub fn Meter.accept(edit self, job: Job) { @unstarted.add(job.id) }
+pub fn Meter.accept(edit self, job: Job) {
+  @unstarted.add(job.id)
+  @live_jobs += 1
+}
 
 pub fn Meter.start(edit self, job: Job) {
   if not @unstarted.swap_remove(job.id) { panic("a job ran twice, or after it was lost") }
   @wait_micros.push((@now - job.arrival).micros())
 }
 
+pub fn Meter.finish(edit self) { @live_jobs -= 1 }
+
 // The job may or may not have started.
 pub fn Meter.lose(edit self, job: Job) {
   @unstarted.swap_remove(job.id)
   @lost_jobs += 1
+  @live_jobs -= 1
 }
 
 // Covers the jobs that have started, and is none if none has.

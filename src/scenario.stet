@@ -35,7 +35,8 @@ pub data Scenario {
   peers: Size = 3,                // how many peers a dispatcher asks when a job finds no token
   // how often an idle worker replaces its token (job time / 4 + latency * 10 by default)
   lease: Span? = none,
-  seed: Int = 1,  // the same seed gives the same run
+  seed: Int = 1,        // the same seed gives the same run
+  drain: Bool = false,  // go on past --duration, until no job is waiting or running
 }
   where (lease else latency * 5) >= latency * 5,
     "--lease must be at least 5 times --latency, or tokens are void before they can be used"

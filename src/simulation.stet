@@ -8,7 +8,7 @@ import ./network { Network }
 import ./protocol { DispatcherId, Job, Message }
 import ./scenario { Policy, Scenario }
 import ./token { WorkerId }
-import ./traffic { Traffic }
+import ./traffic { Traffic, eternity }
 import ./worker { Worker }
 
 pub data Tally {
@@ -31,6 +31,9 @@ pub data Outcome {
   idleness: Idleness,
   tally: Tally,
 }
+
+// A drain would have to go on past the longest Duration.
+pub data OutOfTime {}
 
 type Node = worker(WorkerId) | dispatcher(DispatcherId)
 
@@ -65,18 +68,26 @@ type Simulation {
 }
 
 pub fn run(setup: Scenario, policy: Policy) -> Outcome {
-  claim result.jobs.add_up()
+  claim if succeeds { result.jobs.add_up() }
+  claim if fails { setup.drain }
+  claim if succeeds and setup.drain { result.jobs.waiting == 0 and result.jobs.running == 0 }
 
   var world = Simulation(setup, policy)
-  while world.agenda.pop_before(setup.duration) is some((at, event)) { world.apply(at, event) }
+  world.run_until(setup.duration)
   world.meter.advance(setup.duration)
+
+  // These leave out the drain, whose length differs from one policy to the next.
+  idleness = world.meter.idleness
+  Tally { tokens_issued, tokens_lent, tokens_lost, messages, .. } = world.tally
+
+  if setup.drain { world.drain() }
   Outcome {
     policy,
-    jobs: ledger.total(world.dispatchers.map(node => node.ledger.counts())),
+    jobs: world.counts(),
     lost_jobs: world.meter.lost_jobs,
     waits: world.meter.waits(),
-    idleness: world.meter.idleness,
-    tally: world.tally,
+    idleness,
+    tally: Tally { ..world.tally, tokens_issued, tokens_lent, tokens_lost, messages },
   }
 }
 
@@ -114,6 +125,36 @@ fn Simulation.schedule_restarts(edit self, setup: Scenario, edit rng: Rng) {
 
 fn Simulation.schedule_arrival(edit self) {
   if @traffic.next_job() is some(job) { @agenda.add(job.arrival, :arrival(job)) }
+}
+
+fn Simulation.counts(self) -> Counts {
+  ledger.total(@dispatchers.map(node => node.ledger.counts()))
+}
+
+fn Simulation.run_until(edit self, end: Duration) {
+  while @agenda.pop_before(end) is some((at, event)) { @apply(at, event) }
+}
+
+// Stops at the first event after which every job has ended, and is counted as finished or in doubt.
+fn Simulation.drain(edit self) {
+  while @meter.live_jobs > 0 { @drain_one_event() }
+
+  // Counting after each event would be slow, so this waits for one job at a time. Late news can
+  // take an earlier job out of doubt meanwhile, so it then counts again.
+  while not @counts().are_settled() {
+    for door in 0..@dispatchers.size {
+      for id in @dispatchers[door].ledger.open.keys() {
+        while @dispatchers[door].ledger.open.get(id) is some(:waiting | :running) {
+          @drain_one_event()
+        }
+      }
+    }
+  }
+}
+
+fn Simulation.drain_one_event(edit self) {
+  (at, event) = @agenda.pop_before(eternity) else fail OutOfTime {}
+  if event is not :arrival(_) { @apply(at, event) }
 }
 
 fn Simulation.apply(edit self, at: Duration, event: Event) {
@@ -178,6 +219,7 @@ fn Simulation.deliver(edit self, message: Message) {
 fn Simulation.step_worker(edit self, id: WorkerId, event: worker.Event) {
   edit node = @workers[id]
   queued = node.queue.size
+  if event is :done(job) and node.running?.id == job { @meter.finish() }
   if node.running is none { @meter.idle_workers -= 1 }
   actions = node.handle(@now, event)
   if node.running is none { @meter.idle_workers += 1 }

@@ -89,10 +89,6 @@ test "a dispatcher that's down turns jobs away, and doubts those that finished m
 // No jobs come, and idle workers do nothing after they boot.
 const still = Scenario { ..calm, load: 0, lease: 1h }
 
-fn Simulation.run_until(edit self, end: Duration) {
-  while @agenda.pop_before(end) is some((at, event)) { @apply(at, event) }
-}
-
 fn Simulation.crashes(self) -> List<(Duration, Node)> {
   var agenda = copy @agenda, crashes = List<(Duration, Node)>()
   while agenda.pop_before(24h) is some((at, event)) {
@@ -324,6 +320,36 @@ test "once a storm's traffic stops, every job ends up finished or in doubt" (sto
   }
 }
 
+test "a drain leaves no job on a live node or on its way, and adds none" (storm: Storm) {
+  setup = storm.scenario()
+  var world = Simulation(setup, storm.policy)
+  world.run_until(setup.duration)
+  arrived = (world.counts().accepted, world.tally.turned_away)
+  world.drain()
+
+  expect (world.counts().accepted, world.tally.turned_away) == arrived
+  expect world.live_workers().all(id => world.workers[id].running is none)
+  expect world.dispatchers.all(node => node.held.is_empty())
+  expect world.dispatchers.all(node => node.ledger.open.all((_, status) => status == :in_doubt))
+  expect not world.agenda.items()
+    .any(event => event is :delivery(message) and message.job() is not none)
+}
+
+test "a drain adds nothing to the idleness" (storm: Storm) {
+  expect run(Scenario { ..storm.scenario(), drain: true }, storm.policy).idleness
+    == run(storm.scenario(), storm.policy).idleness
+}
+
+test "under overload, a drain brings the backlog into the waits" {
+  setup = Scenario { ..calm, load: 120 }
+  policy = each(Policy.all)
+  cut_short = run(setup, policy)
+  drained = run(Scenario { ..setup, drain: true }, policy)
+  expect cut_short.jobs.waiting > cut_short.jobs.accepted / 10
+  expect drained.jobs.finished == cut_short.jobs.accepted
+  expect drained.mean_wait() > cut_short.mean_wait()
+}
+
 // An event that's due soon can't pile up, since it's soon gone. One that's far off can.
 test "in any storm, nothing but outages is planned twice for the far future" (storm: Storm) {
   setup = Scenario { ..storm.scenario(), duration: 10s }
@@ -354,9 +380,12 @@ data Model {
   undelivered: List<Message> = [],
   turned_away: List<Job> = [],
   crashed_with: List<Job> = [],
+  finished: List<Job> = [],
   claimed: List<Job> = [],
   idle_when_queued: List<Int> = [],  // for each job that queued, how many workers were idle
   waits: List<Duration> = [],
+  sent_in_time: Size = 0,  // how many of `sent` came before the drain
+  undelivered_in_time: Size = 0,
 }
 
 fn Model.after_run(setup: Scenario, policy: Policy) -> Model {
@@ -366,12 +395,25 @@ fn Model.after_run(setup: Scenario, policy: Policy) -> Model {
   while first_events.pop_before(24h) is some(next) { model.pending.push(next) }
   while model.pending.find_min_by(next => next.0) is some(index) {
     (at, event) = model.pending.remove(index)
-    if at >= setup.duration { break }
+    if at >= setup.duration {
+      if not setup.drain or model.is_drained() { break }
+      if event is :arrival(_) | :crash(_) { continue }
+    }
+
     model.now = at
     model.apply(event)
+    if at < setup.duration {
+      model.sent_in_time = model.sent.size
+      model.undelivered_in_time = model.undelivered.size
+    }
   }
 
   model
+}
+
+fn Model.is_drained(self) -> Bool {
+  jobs = @jobs()
+  jobs.accepted == jobs.finished + jobs.in_doubt and jobs.accepted == @finished.size + @lost_jobs()
 }
 
 fn Model.apply(edit self, event: Event) {
@@ -419,9 +461,16 @@ fn Model.tell_worker(edit self, id: WorkerId, event: worker.Event) -> Bool {
     @idle_when_queued.push(idle)
   }
 
+  running = @workers[id].running
   for action in @workers[id].handle(@now, event) {
     match action {
-      :send(message) => @send(message)
+      :send(message) => {
+        if message is :to_dispatcher(_, :report(_, :finished)) {
+          @finished.push(running else panic("it was running a job"))
+        }
+
+        @send(message)
+      }
       :wake_at(at) => {
         @pending.retain(next => next.1 != :worker_timer(id, :wake))
         @pending.push((at, :worker_timer(id, :wake)))
@@ -475,16 +524,18 @@ fn loan_sizes_in(messages: [Message]) -> List<Int> {
 }
 
 fn Model.tally(self) -> Tally {
+  sent = @sent[..@sent_in_time]
+  undelivered = @undelivered[..@undelivered_in_time]
   Tally {
     turned_away: @turned_away.size,
     claims: @claimed.size,
     refusals: @sent.count(message => message is :to_dispatcher(_, :refuse(_))),
     blind_placements: @sent.count(message => message is :to_worker(_, :assign(_, none))),
     queued_beside_idle: @idle_when_queued.count(idle => idle > 0),
-    tokens_issued: volunteered_in(@sent),
-    tokens_lent: loan_sizes_in(@sent).sum(),
-    tokens_lost: volunteered_in(@undelivered) + loan_sizes_in(@undelivered).sum(),
-    messages: @sent.size,
+    tokens_issued: volunteered_in(sent),
+    tokens_lent: loan_sizes_in(sent).sum(),
+    tokens_lost: volunteered_in(undelivered) + loan_sizes_in(undelivered).sum(),
+    messages: sent.size,
   }
 }
 
@@ -534,8 +585,8 @@ fn Model.expect_to_match(self, outcome: Outcome) {
 }
 
 test "in any storm, the figures are those of a plain simulator" (storm: Storm) {
-  Model.after_run(storm.scenario(), storm.policy)
-    .expect_to_match(run(storm.scenario(), storm.policy))
+  setup = Scenario { ..storm.scenario(), drain: each(false, true) }
+  Model.after_run(setup, storm.policy).expect_to_match(run(setup, storm.policy))
 }
 
 test "so they are in a larger cluster, where everything that's counted happens" {
@@ -551,6 +602,7 @@ test "so they are in a larger cluster, where everything that's counted happens" 
     worker_restarts: 10,
     dispatcher_restarts: 6,
     downtime: 200ms,
+    drain: each(false, true),
   }
 
   model = Model.after_run(setup, :trading)

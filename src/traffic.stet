@@ -10,7 +10,7 @@ pub data Config {
 }
 
 // The longest Duration, which no run outlasts.
-const eternity = Duration.from_seconds(Int.max_value())
+pub const eternity = Duration.from_seconds(Int.max_value())
 
 pub type Traffic {
   config: Config,
