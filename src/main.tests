@@ -53,6 +53,7 @@ test "a value that makes no sense is refused, by its option's name" with scenari
       "--token-loss 101",
       "--peers -1",
       "--worker-restarts -1",
+      "--jobs fastest",
       "--lease 2ms",
       "--lease 2499us",
     ] {
@@ -76,5 +77,24 @@ test "a drain that would outlast the clock is an error" with scenarios {
   with_tool(() => {
     ended = run_command("--workers 1 --job-time 9000y --duration 9000y --load 3000 --drain")
     expect ended.exit_code == 2 and ended.stdout == "" and ended.stderr.contains("36,000 years")
+  })
+}
+
+const header = "job,dispatcher,arrival_us,work_us,wait_us,worker,placement,fate,counted\n"
+
+test "--jobs lists the chosen policy's jobs in place of the report" with scenarios {
+  policy = each(Policy.all)
+  setup = Scenario { workers: 9, dispatchers: 3, duration: 1s, jobs: policy }
+  stdout = report.list_jobs(simulation.run(setup, policy).journal else panic("no journal"))
+  expect stdout.starts_with("{header}1,")
+  with_tool(() => {
+    expect run_command("--workers 9 --dispatchers 3 --duration 1s --jobs {policy.name}")
+      == CommandResult { stdout }
+  })
+}
+
+test "with no jobs, the list is just its header" with scenarios {
+  with_tool(() => {
+    expect run_command("--load 0 --duration 1ms --jobs tokens") == CommandResult { stdout: header }
   })
 }

@@ -1,5 +1,6 @@
-// Lays out the outcomes, with a column for each policy.
+// Lays out the outcomes, with a column for each policy, or one policy's jobs as CSV.
 import unicode { Align }
+import ./journal { Journal, Record }
 import ./scenario { Scenario }
 import ./simulation { Outcome }
 
@@ -45,6 +46,20 @@ pub fn render(setup: Scenario, outcomes: [Outcome]) -> Text {
 
   alignments = List.filled_by(outcomes.size + 1, i => if i == 0 { Align.left } else { Align.right })
   "{title(setup)}\n\n{unicode.format_table(sheet.rows, alignments)}"
+}
+
+pub fn list_jobs(log: Journal) -> Text {
+  var csv = "job,dispatcher,arrival_us,work_us,wait_us,worker,placement,fate,counted\n"
+  for _, record in log.records { csv.add(csv_line(record)) }
+  csv
+}
+
+fn csv_line(record: Record) -> Text {
+  job = record.job
+  arrival = "{job.id + 1},{job.door + 1},{job.arrival.micros()},{job.work.micros()}"
+  start = record.start.map(at => "{at.wait.micros()},{at.worker + 1},{at.placement.name}") else ",,"
+  ending = "{record.fate.name},{record.counted?.name else ""}".replace("_", " ")
+  "{arrival},{start},{ending}\n"
 }
 
 fn title(setup: Scenario) -> Text {

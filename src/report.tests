@@ -1,3 +1,5 @@
+import ./journal { Start }
+import ./protocol { Job }
 import ./ledger { Counts }
 import ./meter { Idleness, Waits }
 import ./simulation { Tally }
@@ -63,4 +65,14 @@ test "each figure is in its own row" {
       messages                               1,500
 
     """
+}
+
+test "a job's line counts from 1, and leaves empty what doesn't apply" {
+  job = Job { id: 4, door: 1, arrival: 3s, work: 20ms }
+  start = Start { wait: 7us, worker: 8, placement: :token }
+  expect csv_line(Record { job, start, fate: :lost, counted: :in_doubt })
+    == "5,2,3000000,20000,7,9,token,lost,in doubt\n"
+  expect csv_line(Record { job, fate: :waiting, counted: :waiting })
+    == "5,2,3000000,20000,,,,waiting,waiting\n"
+  expect csv_line(Record { job, fate: :turned_away }) == "5,2,3000000,20000,,,,turned away,\n"
 }

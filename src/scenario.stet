@@ -35,8 +35,9 @@ pub data Scenario {
   peers: Size = 3,                // how many peers a dispatcher asks when a job finds no token
   // how often an idle worker replaces its token (job time / 4 + latency * 10 by default)
   lease: Span? = none,
-  seed: Int = 1,        // the same seed gives the same run
-  drain: Bool = false,  // go on past --duration, until no job is waiting or running
+  seed: Int = 1,         // the same seed gives the same run
+  drain: Bool = false,   // go on past --duration, until no job is waiting or running
+  jobs: Policy? = none,  // list this policy's jobs as CSV, in place of the report
 }
   where (lease else latency * 5) >= latency * 5,
     "--lease must be at least 5 times --latency, or tokens are void before they can be used"
@@ -45,7 +46,8 @@ pub Scenario is cli.Cli {
   load as "--load PERCENT",
   token_loss as "--token-loss PERCENT",
   token_duplicates as "--token-duplicates PERCENT",
-  job_loss as "--job-loss PERCENT"
+  job_loss as "--job-loss PERCENT",
+  jobs as "--jobs POLICY"
 }
 
 // Longer than any question and its answer can take.

@@ -2,6 +2,7 @@
 import random { Rng }
 import ./agenda { Agenda }
 import ./dispatcher { Dispatcher }
+import ./journal { Journal, Placement, Start, Verdict }
 import ./ledger { Counts }
 import ./meter { Idleness, Meter, Waits }
 import ./network { Network }
@@ -30,6 +31,7 @@ pub data Outcome {
   waits: Waits?,
   idleness: Idleness,
   tally: Tally,
+  journal: Journal? = none,
 }
 
 // A drain would have to go on past the longest Duration.
@@ -65,6 +67,7 @@ type Simulation {
   outages: Map<Node, Int> = Map(),  // A node stays down until the last of its outages ends.
   meter: Meter = Meter(),
   tally: Tally = Tally {},
+  journal: Journal?,
 }
 
 pub fn run(setup: Scenario, policy: Policy) -> Outcome {
@@ -81,6 +84,7 @@ pub fn run(setup: Scenario, policy: Policy) -> Outcome {
   Tally { tokens_issued, tokens_lent, tokens_lost, messages, .. } = world.tally
 
   if setup.drain { world.drain() }
+  if edit world.journal is some(log) { log.close(job => verdict(world.dispatchers[job.door], job)) }
   Outcome {
     policy,
     jobs: world.counts(),
@@ -88,6 +92,17 @@ pub fn run(setup: Scenario, policy: Policy) -> Outcome {
     waits: world.meter.waits(),
     idleness,
     tally: Tally { ..world.tally, tokens_issued, tokens_lent, tokens_lost, messages },
+    journal: world.journal.take(),
+  }
+}
+
+// What a dispatcher says of a job that it accepted.
+fn verdict(node: Dispatcher, job: Job) -> Verdict {
+  status = node.ledger.open.get(job.id) else return :finished
+  match status {
+    :waiting => :waiting
+    :running => :running
+    :in_doubt => :in_doubt
   }
 }
 
@@ -103,6 +118,7 @@ fn Simulation.new(setup: Scenario, policy: Policy) -> Simulation {
     network: Network(setup.network_config(), fork(edit seeds)),
     workers: List.filled_by(setup.workers, id => Worker(id, worker_config, fork(edit seeds))),
     dispatchers: List.filled_by(setup.dispatchers, id => Dispatcher(id, config, fork(edit seeds))),
+    journal: if setup.jobs == policy { Journal() } else { none },
   }
 
   world.meter.idle_workers = setup.workers
@@ -175,8 +191,8 @@ fn Simulation.is_up(self, node: Node) -> Bool { not @outages.has(node) }
 // A crashed node gets no events, and drops what it had in memory when it boots.
 fn Simulation.crash(edit self, node: Node) {
   if node is :worker(id) and @is_up(node) {
-    if @workers[id].running is some(job) { @meter.lose(job) } else { @meter.idle_workers -= 1 }
-    for job in @workers[id].queue { @meter.lose(job) }
+    if @workers[id].running is some(job) { @lose_job(job) } else { @meter.idle_workers -= 1 }
+    for job in copy @workers[id].queue { @lose_job(job) }
   }
 
   @agenda.cancel(node)
@@ -199,7 +215,9 @@ fn Simulation.recover(edit self, node: Node) {
 
 fn Simulation.admit(edit self, job: Job) {
   @schedule_arrival()
-  if not @is_up(:dispatcher(job.door)) {
+  is_accepted = @is_up(:dispatcher(job.door))
+  if edit @journal is some(log) { log.arrive(job, is_accepted) }
+  if not is_accepted {
     @tally.turned_away += 1
     return
   }
@@ -219,7 +237,11 @@ fn Simulation.deliver(edit self, message: Message) {
 fn Simulation.step_worker(edit self, id: WorkerId, event: worker.Event) {
   edit node = @workers[id]
   queued = node.queue.size
-  if event is :done(job) and node.running?.id == job { @meter.finish() }
+  if event is :done(job) and node.running?.id == job {
+    @meter.finish()
+    if edit @journal is some(log) { log.finish(job) }
+  }
+
   if node.running is none { @meter.idle_workers -= 1 }
   actions = node.handle(@now, event)
   if node.running is none { @meter.idle_workers += 1 }
@@ -233,8 +255,14 @@ fn Simulation.step_worker(edit self, id: WorkerId, event: worker.Event) {
         @agenda.add(at, :worker_timer(id, :wake))
       }
       :run(job) => {
-        if event is :receive(:assign(_, some(_))) { @tally.claims += 1 }
+        has_token = event is :receive(:assign(_, some(_)))
+        if has_token { @tally.claims += 1 }
         @meter.start(job)
+        if edit @journal is some(log) {
+          placement: Placement = if has_token { :token } else { :blind }
+          log.start(job.id, Start { wait: @now - job.arrival, worker: id, placement })
+        }
+
         @agenda.add(@now + job.work, :worker_timer(id, :done(job.id)))
       }
     }
@@ -262,8 +290,13 @@ fn Simulation.send(edit self, message: Message) {
   }
 }
 
+fn Simulation.lose_job(edit self, job: Job) {
+  @meter.lose(job)
+  if edit @journal is some(log) { log.lose(job.id) }
+}
+
 fn Simulation.lose(edit self, message: Message) {
-  if message.job() is some(job) { @meter.lose(job) }
+  if message.job() is some(job) { @lose_job(job) }
   match message {
     :to_dispatcher(_, :volunteer(_)) => @tally.tokens_lost += 1
     :to_dispatcher(_, :lend(tokens)) => @tally.tokens_lost += tokens.size

@@ -1,3 +1,4 @@
+import ./journal { Fate, Record }
 import ./protocol { JobId }
 import ./samples { token_of }
 import ./token { Token }
@@ -350,6 +351,53 @@ test "under overload, a drain brings the backlog into the waits" {
   expect drained.mean_wait() > cut_short.mean_wait()
 }
 
+fn records_of(setup: Scenario, policy: Policy) -> List<Record> {
+  run(Scenario { ..setup, jobs: policy }, policy).journal?.records.values() else panic("no journal")
+}
+
+test "in any storm, the list of jobs agrees with the report" (storm: Storm) {
+  setup = Scenario { ..storm.scenario(), drain: each(false, true) }
+  records = records_of(setup, storm.policy)
+  outcome = run(setup, storm.policy)
+  expect outcome.journal is none
+
+  expect every id, record in records { record.job.id == id }
+  expect outcome.jobs == Counts {
+    accepted: records.count(record => record.fate != :turned_away),
+    waiting: records.count(record => record.counted == :waiting),
+    running: records.count(record => record.counted == :running),
+    finished: records.count(record => record.counted == :finished),
+    in_doubt: records.count(record => record.counted == :in_doubt),
+  }
+
+  expect outcome.tally.turned_away == records.count(record => record.fate == :turned_away)
+  expect outcome.lost_jobs == records.count(record => record.fate == :lost)
+  expect outcome.tally.claims == records.count(record => record.start?.placement == :token)
+  waits = records.filter_map(record => record.start?.wait)
+  expect outcome.waits?.longest == waits.max()
+  if not waits.is_empty() {
+    expect outcome.mean_wait().micros() == waits.sum(wait => wait.micros()) / waits.size
+  }
+}
+
+test "a drain settles every job, and changes nothing that had happened" (storm: Storm) {
+  setup = storm.scenario()
+  cut_short = records_of(setup, storm.policy)
+  drained = records_of(Scenario { ..setup, drain: true }, storm.policy)
+  expect drained.map(record => record.job) == cut_short.map(record => record.job)
+  for index, late in drained {
+    expect late.fate is not :waiting | :running and late.counted is not some(:waiting | :running)
+
+    early = cut_short[index]
+    if early.fate is not :waiting | :running { expect late.fate == early.fate }
+    if early.start is none and late.start is some(start) {
+      expect late.job.arrival + start.wait >= setup.duration
+    } else {
+      expect late.start == early.start
+    }
+  }
+}
+
 // An event that's due soon can't pile up, since it's soon gone. One that's far off can.
 test "in any storm, nothing but outages is planned twice for the far future" (storm: Storm) {
   setup = Scenario { ..storm.scenario(), duration: 10s }
@@ -378,7 +426,9 @@ data Model {
   down: List<Node> = [],  // A node is listed once for each outage that it's in.
   sent: List<Message> = [],
   undelivered: List<Message> = [],
+  arrived: List<Job> = [],
   turned_away: List<Job> = [],
+  started: List<(Job, WorkerId, Duration)> = [],
   crashed_with: List<Job> = [],
   finished: List<Job> = [],
   claimed: List<Job> = [],
@@ -420,6 +470,7 @@ fn Model.apply(edit self, event: Event) {
   match event {
     :arrival(job) => {
       if @traffic.next_job() is some(next) { @pending.push((next.arrival, :arrival(next))) }
+      @arrived.push(job)
       if not @tell_dispatcher(job.door, :arrive(job)) { @turned_away.push(job) }
     }
     :delivery(message) => {
@@ -478,6 +529,7 @@ fn Model.tell_worker(edit self, id: WorkerId, event: worker.Event) -> Bool {
       :run(job) => {
         if event is :receive(:assign(_, some(_))) { @claimed.push(job) }
         @waits.push(@now - job.arrival)
+        @started.push((job, id, @now))
         @pending.push((@now + job.work, :worker_timer(id, :done(job.id))))
       }
     }
@@ -576,16 +628,34 @@ fn Model.summary_of_waits(self) -> Waits? {
   }
 }
 
+fn Model.record(self, job: Job) -> Record {
+  if @turned_away.has(job) { return Record { job, fate: :turned_away } }
+  start = @started.first_where(entry => entry.0 == job).map(((_, worker, at)) => Start {
+    wait: at - job.arrival,
+    worker,
+    placement: if @claimed.has(job) { :token } else { :blind },
+  })
+
+  var fate: Fate = if start is none { :waiting } else { :running }
+  if @finished.has(job) { fate = :finished }
+  if @crashed_with.has(job) or @undelivered.any(message => message.job() == job) { fate = :lost }
+  status = @dispatchers[job.door].ledger.open.get(job.id)
+  Record { job, fate, start, counted: Verdict.from_name(status?.name else "finished") }
+}
+
 // The audit covers the idleness.
 fn Model.expect_to_match(self, outcome: Outcome) {
   expect outcome.tally == @tally()
   expect outcome.jobs == @jobs()
   expect outcome.lost_jobs == @lost_jobs()
   expect outcome.waits == @summary_of_waits()
+  if outcome.journal is some(log) {
+    expect log.records.values() == @arrived.map(job => @record(job))
+  }
 }
 
 test "in any storm, the figures are those of a plain simulator" (storm: Storm) {
-  setup = Scenario { ..storm.scenario(), drain: each(false, true) }
+  setup = Scenario { ..storm.scenario(), drain: each(false, true), jobs: storm.policy }
   Model.after_run(setup, storm.policy).expect_to_match(run(setup, storm.policy))
 }
 
@@ -603,6 +673,7 @@ test "so they are in a larger cluster, where everything that's counted happens" 
     dispatcher_restarts: 6,
     downtime: 200ms,
     drain: each(false, true),
+    jobs: :trading,
   }
 
   model = Model.after_run(setup, :trading)
