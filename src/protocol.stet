@@ -6,6 +6,7 @@ import ./token { Token, WorkerId }
 
 pub type DispatcherId = Size
 pub type JobId = Size
+pub type Node = worker(WorkerId) | dispatcher(DispatcherId)
 
 pub data Job {
   id: JobId,

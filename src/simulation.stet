@@ -6,7 +6,7 @@ import ./journal { Journal, Placement, Start, Verdict }
 import ./ledger { Counts }
 import ./meter { Idleness, Meter, Waits }
 import ./network { Network }
-import ./protocol { DispatcherId, Job, Message }
+import ./protocol { DispatcherId, Job, Message, Node }
 import ./scenario { Policy, Scenario }
 import ./token { WorkerId }
 import ./traffic { Traffic, eternity }
@@ -36,8 +36,6 @@ pub data Outcome {
 
 // A drain would have to go on past the longest Duration.
 pub data OutOfTime {}
-
-type Node = worker(WorkerId) | dispatcher(DispatcherId)
 
 type Event =
   | arrival(Job)

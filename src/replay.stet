@@ -1,0 +1,130 @@
+// A log of jobs and crashes, to be simulated in place of drawn ones.
+import cli
+import time
+import ./protocol { Job, Node }
+
+pub data Outage { node: Node, start: Duration, length: Duration }
+
+pub type Replay {
+  pub readonly jobs: List<Job>,        // in order of arrival, each with its line's index as its id
+  pub readonly outages: List<Outage>,  // in an order that doesn't depend on the file's
+}
+
+pub data Cluster { workers: Size, dispatchers: Size }
+
+pub table Problem | message: LogLine {
+  malformed       | "expected `job AT DISPATCHER WORK` or `crash AT worker|dispatcher N LENGTH`"
+  bad_time        | "expected a time in whole microseconds that isn't negative, such as 250ms"
+  empty_outage    | "an outage must be longer than zero"
+  no_such_worker  | "expected a worker from 1 to --workers"
+  no_such_door    | "expected a dispatcher from 1 to --dispatchers"
+}
+
+pub type Invalid = bad_line(number: Int, problem: Problem) | no_jobs
+
+type Line = job(Job) | crash(Outage) | skipped
+
+pub fn parse(contents: [u8], cluster: Cluster) -> Replay {
+  var jobs = List<Job>(), outages = List<Outage>(), index = 0
+  for line in (contents.strip_prefix("\u{feff}") else contents).split('\n') {
+    parsed = parse_line(line.strip_suffix("\r") else line, index, cluster) catch problem {
+      fail Invalid.bad_line(index + 1, problem)
+    }
+
+    match parsed {
+      :job(job) => jobs.push(job)
+      :crash(outage) => outages.push(outage)
+      :skipped => {}
+    }
+
+    index += 1
+  }
+
+  if jobs.is_empty() { fail Invalid.no_jobs }
+  jobs.sort_by_int(job => job.arrival.micros())
+  outages.sort_by(outage => match outage.node {
+    :worker(id) => (0, id)
+    :dispatcher(id) => (1, id)
+  })
+
+  Replay { jobs, outages }
+}
+
+// Rounded down, and at least 1us.
+pub fn Replay.mean_work(self) -> Duration {
+  total_micros = @jobs.sum(job => i128(job.work.micros()))
+  max(1us * Int(total_micros / @jobs.size), 1us)
+}
+
+// The first whole second after every job's arrival and every outage's start.
+pub fn Replay.duration(self) -> Duration {
+  var latest = 0s
+  for job in @jobs { latest = max(latest, job.arrival) }
+  for outage in @outages { latest = max(latest, outage.start) }
+  latest.round_down(1s) + 1s
+}
+
+const blanks = ascii_set(" \t")
+
+fn parse_line(line: [u8], index: Size, cluster: Cluster) -> Line {
+  words = line.split_in(blanks).filter(word => not word.is_empty())
+  if words.is_empty() or words[0].starts_with("#") { return :skipped }
+  match words {
+    ["job", at, door, work] => :job(Job {
+      id: index,
+      arrival: parse_time(at) else fail Problem.bad_time,
+      door: parse_node(door, cluster.dispatchers) else fail Problem.no_such_door,
+      work: parse_time(work) else fail Problem.bad_time,
+    })
+    ["crash", at, kind, number, downtime] => {
+      start = parse_time(at) else fail Problem.bad_time
+      node: Node = match kind {
+        "worker" => :worker(parse_node(number, cluster.workers) else fail Problem.no_such_worker)
+        "dispatcher" =>
+          :dispatcher(parse_node(number, cluster.dispatchers) else fail Problem.no_such_door)
+        else => fail Problem.malformed
+      }
+
+      length = parse_time(downtime) else fail Problem.bad_time
+      if length == 0s { fail Problem.empty_outage }
+      :crash(Outage { node, start, length })
+    }
+    else => fail Problem.malformed
+  }
+}
+
+// The file counts nodes from 1, and ids count from 0.
+fn parse_node(word: [u8], count: Size) -> Size? {
+  number = try word.parse_digits(10)
+  if 1 <= number <= count { Int(number) - 1 } else { none }
+}
+
+data TimeOption { time: Duration }
+TimeOption is cli.Cli {}
+
+// An option refuses a time that's finer than a microsecond, where `parse_duration` rounds it. But
+// reading an option is 25 times slower, so that's kept for the words where the two could differ.
+fn parse_time(word: [u8]) -> Duration? {
+  text = try word.utf8()
+  parsed = if is_plainly_whole(text) {
+    try time.parse_duration(text)
+  } else {
+    (cli.parse<TimeOption>("", ["--time={text}"]) catch _ { return none }).time
+  }
+
+  if parsed >= 0s { parsed } else { none }
+}
+
+const number_characters = ascii_set("0123456789.")
+
+// Whether it has one common unit, and too few decimals to split a microsecond.
+fn is_plainly_whole(text: Str) -> Bool {
+  unit_at = text.skip(0, number_characters)
+  decimals = text[..unit_at].cut('.').1?.size else 0
+  match text[unit_at..] {
+    "us" => decimals == 0
+    "ms" => decimals <= 3
+    "s" | "m" | "h" => decimals <= 6
+    else => false
+  }
+}
