@@ -7,6 +7,7 @@ import ./ledger { Counts }
 import ./meter { Idleness, Meter, Waits }
 import ./network { Network }
 import ./protocol { DispatcherId, Job, Message, Node }
+import ./replay { Outage, Replay }
 import ./scenario { Policy, Scenario }
 import ./token { WorkerId }
 import ./traffic { Traffic, eternity }
@@ -55,10 +56,19 @@ fn timer_owner(event: Event) -> Node? {
   }
 }
 
+type Arrivals = drawn(Traffic) | replayed(Deque<Job>)
+
+fn Arrivals.next_job(edit self) -> Job? {
+  match edit self {
+    :drawn(traffic) => traffic.next_job()
+    :replayed(jobs) => jobs.pop_front()
+  }
+}
+
 type Simulation {
   now: Duration = 0s,
   agenda: Agenda<Event, Node> = Agenda(timer_owner),
-  traffic: Traffic,
+  traffic: Arrivals,
   network: Network,
   workers: List<Worker>,
   dispatchers: List<Dispatcher>,
@@ -68,12 +78,13 @@ type Simulation {
   journal: Journal?,
 }
 
-pub fn run(setup: Scenario, policy: Policy) -> Outcome {
+// With a replay, its jobs and crashes take the place of those that the scenario would draw.
+pub fn run(setup: Scenario, policy: Policy, day: Replay? = none) -> Outcome {
   claim if succeeds { result.jobs.add_up() }
   claim if fails { setup.drain }
   claim if succeeds and setup.drain { result.jobs.waiting == 0 and result.jobs.running == 0 }
 
-  var world = Simulation(setup, policy)
+  var world = Simulation(setup, policy, day)
   world.run_until(setup.duration)
   world.meter.advance(setup.duration)
 
@@ -107,12 +118,16 @@ fn verdict(node: Dispatcher, job: Job) -> Verdict {
 // Each part has its own generator, so that every policy meets the same jobs and crashes.
 fn fork(edit seeds: Rng) -> Rng { random.new(seeds.next()) }
 
-fn Simulation.new(setup: Scenario, policy: Policy) -> Simulation {
+fn Simulation.new(setup: Scenario, policy: Policy, day: Replay? = none) -> Simulation {
   var seeds = random.new(setup.seed)
+  traffic_rng = fork(edit seeds)
   worker_config = setup.worker_config(policy)
   config = setup.dispatcher_config(policy)
   var world = Simulation {
-    traffic: Traffic(setup.traffic_config(), fork(edit seeds)),
+    traffic: match day {
+      some(log) => :replayed(Deque.of(log.jobs))
+      none => :drawn(Traffic(setup.traffic_config(), traffic_rng))
+    },
     network: Network(setup.network_config(), fork(edit seeds)),
     workers: List.filled_by(setup.workers, id => Worker(id, worker_config, fork(edit seeds))),
     dispatchers: List.filled_by(setup.dispatchers, id => Dispatcher(id, config, fork(edit seeds))),
@@ -120,10 +135,23 @@ fn Simulation.new(setup: Scenario, policy: Policy) -> Simulation {
   }
 
   world.meter.idle_workers = setup.workers
+  if day is some(log) {
+    world.schedule_outages(log.outages.filter(outage => outage.start < setup.duration))
+  }
+
   for id in 0..setup.workers { world.agenda.add(0s, :worker_timer(id, :boot)) }
-  world.schedule_restarts(setup, edit seeds)
+  if day is none { world.schedule_restarts(setup, edit seeds) }
   world.schedule_arrival()
   world
+}
+
+// Ties go to what was added first, so these come before all else, even the first boots. Every crash
+// comes before any recovery, so that outages that touch make one.
+fn Simulation.schedule_outages(edit self, outages: [Outage]) {
+  for outage in outages { @agenda.add(outage.start, :crash(outage.node)) }
+  for outage in outages {
+    @agenda.add(outage.start + outage.length, :recovery(outage.node))
+  }
 }
 
 fn Simulation.schedule_restarts(edit self, setup: Scenario, edit rng: Rng) {

@@ -351,8 +351,9 @@ test "under overload, a drain brings the backlog into the waits" {
   expect drained.mean_wait() > cut_short.mean_wait()
 }
 
-fn records_of(setup: Scenario, policy: Policy) -> List<Record> {
-  run(Scenario { ..setup, jobs: policy }, policy).journal?.records.values() else panic("no journal")
+fn records_of(setup: Scenario, policy: Policy, day: Replay? = none) -> List<Record> {
+  run(Scenario { ..setup, jobs: policy }, policy, day).journal?.records.values()
+    else panic("no journal")
 }
 
 test "in any storm, the list of jobs agrees with the report" (storm: Storm) {
@@ -417,7 +418,7 @@ test "in any storm, nothing but outages is planned twice for the far future" (st
 // A slow, plain simulator. It starts from the real one's nodes, network, traffic and first events,
 // and shares none of its logic. It keeps lists of what happened, and counts them only at the end.
 data Model {
-  traffic: Traffic,
+  traffic: Arrivals,
   network: Network,
   workers: List<Worker>,
   dispatchers: List<Dispatcher>,
@@ -438,8 +439,8 @@ data Model {
   undelivered_in_time: Size = 0,
 }
 
-fn Model.after_run(setup: Scenario, policy: Policy) -> Model {
-  Simulation { traffic, network, workers, dispatchers, agenda, .. } = Simulation(setup, policy)
+fn Model.after_run(setup: Scenario, policy: Policy, day: Replay? = none) -> Model {
+  Simulation { traffic, network, workers, dispatchers, agenda, .. } = Simulation(setup, policy, day)
   var first_events = copy agenda
   var model = Model { traffic, network, workers, dispatchers, pending: [] }
   while first_events.pop_before(24h) is some(next) { model.pending.push(next) }
@@ -684,4 +685,117 @@ test "so they are in a larger cluster, where everything that's counted happens" 
   expect loan_sizes_in(model.undelivered).any(size => size > 1)
   expect model.idle_when_queued.has(0) and model.idle_when_queued.has(1)
   expect 0 < model.crashed_with.size < model.lost_jobs()
+}
+
+// A line of a replay. Its times are on a coarse grid, so that many coincide, and some are at or
+// past the end of a storm.
+type Tick = Int where 0 <= it <= 9
+const tick = 250ms
+
+type Entry =
+  | job(at: Tick, door: Few, work: Few)
+  | crash(at: Tick, is_worker: Bool, node: Few, extra_length: Few)
+
+fn Entry.line(self, setup: Scenario) -> Text {
+  match self {
+    :job(at, door, work) => "job {tick * at} {door % setup.dispatchers + 1} {tick * work}"
+    :crash(at, is_worker, node, extra_length) => {
+      (kind, count) = if is_worker {
+        ("worker", setup.workers)
+      } else {
+        ("dispatcher", setup.dispatchers)
+      }
+
+      "crash {tick * at} {kind} {node % count + 1} {tick * (1 + extra_length)}"
+    }
+  }
+}
+
+fn replay_of(text: Str, setup: Scenario) -> Replay {
+  replay.parse(text, replay.Cluster { workers: setup.workers, dispatchers: setup.dispatchers })
+}
+
+// Its last job makes it valid, and is too late to happen.
+fn day_of(entries: [Entry], setup: Scenario) -> Replay {
+  replay_of(entries.map(entry => entry.line(setup)).join("\n") + "\njob 1h 1 1s", setup)
+}
+
+// Whether the lines say that the node is down at that tick.
+fn is_down(entries: [Entry], setup: Scenario, node: Node, now: Int) -> Bool {
+  entries.any(entry => {
+    :crash(at, is_worker, number, extra_length) = entry else return false
+    crashed: Node = if is_worker {
+      :worker(number % setup.workers)
+    } else {
+      :dispatcher(number % setup.dispatchers)
+    }
+
+    crashed == node and tick * at < setup.duration and at <= now <= at + extra_length
+  })
+}
+
+test "in any replay, the figures are a plain simulator's" (storm: Storm, entries: List<Entry>) {
+  setup = Scenario { ..storm.scenario(), drain: true, jobs: storm.policy }
+  day = day_of(entries, setup)
+  Model.after_run(setup, storm.policy, day).expect_to_match(run(setup, storm.policy, day))
+}
+
+test "a replay lists each job that's in time once, in order" (storm: Storm, entries: List<Entry>) {
+  setup = Scenario { ..storm.scenario(), drain: true }
+  var expected = List<(Job, Bool)>()
+  for now in 0..(setup.duration / tick) {
+    for id, entry in entries {
+      if entry is :job(at, number, work) and at == now {
+        job = Job { id, door: number % setup.dispatchers, arrival: tick * at, work: tick * work }
+        expected.push((job, is_down(entries, setup, :dispatcher(job.door), now)))
+      }
+    }
+  }
+
+  records = records_of(setup, storm.policy, day_of(entries, setup))
+  expect records.map(record => (record.job, record.fate == :turned_away)) == expected
+  expect records.all(record => record.fate is not :waiting | :running)
+}
+
+test "a replay's nodes are down just when its lines say" (storm: Storm, entries: List<Entry>) {
+  setup = storm.scenario()
+  var world = Simulation(setup, storm.policy, day_of(entries, setup))
+  nodes = List.filled_by(setup.workers, id => Node.worker(id))
+    + List.filled_by(setup.dispatchers, id => Node.dispatcher(id))
+  for now in 0..16 {
+    for end in [tick * now + 1us, tick * (now + 1)] {
+      world.run_until(end)
+      for node in nodes {
+        expect world.is_up(node) != is_down(entries, setup, node, now)
+      }
+    }
+  }
+}
+
+test "where a crash's line stands changes no figure" (storm: Storm, entries: List<Entry>) {
+  setup = Scenario { ..storm.scenario(), drain: true }
+  moved = entries.filter(entry => entry is :crash(_, _, _, _)).reversed()
+    + entries.filter(entry => entry is :job(_, _, _))
+  expect run(setup, storm.policy, day_of(moved, setup))
+    == run(setup, storm.policy, day_of(entries, setup))
+}
+
+const lone = Scenario { ..still, workers: 1, dispatchers: 1, latency: 1us, drain: true }
+
+test "a worker boots only at the end of outages that touch, even if they start at zero" {
+  day = replay_of("crash 1s worker 1 1s\ncrash 0s worker 1 1s\njob 1h 1 1s", lone)
+  outcome = run(lone, :tokens, day)
+  expect outcome.tally.tokens_issued == 1 and outcome.idleness.total == 8
+}
+
+test "a worker is down for what happens as it crashes, and up for what happens as it's back" {
+  // The job gets to the worker at 1,000,001us, and would finish a second later.
+  (crash, fate) = each(
+    ("2000001us worker 1 1s", Fate.lost),
+    ("2000002us worker 1 1s", :finished),
+    ("0s worker 1 1000001us", :finished),
+    ("0s worker 1 1000002us", :lost),
+  )
+  records = records_of(lone, :random, replay_of("job 1s 1 1s\ncrash {crash}", lone))
+  expect records.map(record => record.fate) == [fate]
 }
