@@ -1,4 +1,4 @@
-import server/scenarios { CommandResult, run_command }
+import server/scenarios { CommandResult, run_command, write_file }
 
 fn with_tool(scene: fn()) { scenarios.run(main, autostart: false, scene) }
 
@@ -96,5 +96,183 @@ test "--jobs lists the chosen policy's jobs in place of the report" with scenari
 test "with no jobs, the list is just its header" with scenarios {
   with_tool(() => {
     expect run_command("--load 0 --duration 1ms --jobs tokens") == CommandResult { stdout: header }
+  })
+}
+
+fn replay_day(day: Str, arguments: Str) -> CommandResult {
+  write_file("day.txt", day)
+  run_command("--replay day.txt {arguments}")
+}
+
+const instant = "--latency 1us --token-loss 0 --token-duplicates 0 --job-loss 0"
+
+test "a replay's report covers the drain, but for the idleness and the network" with scenarios {
+  day = "# two logs, joined\njob 900ms 1 400ms\njob 100ms 1 200ms\n\njob 950ms 1 300ms\n"
+  stdout = """
+    1 worker and 1 dispatcher for 1s, replaying day.txt (seed 1)
+
+                                              random     tokens    trading
+    Wait of the jobs that started
+      mean                                 116.667ms  116.667ms  116.667ms
+      median                                 0.001ms    0.001ms    0.001ms
+      95th percentile                      350.001ms  350.001ms  350.001ms
+      99th percentile                      350.001ms  350.001ms  350.001ms
+      longest                              350.001ms  350.001ms  350.001ms
+    Idleness, in worker-seconds
+      total                                    0.700      0.700      0.700
+      unused while jobs waited                 0.000      0.000      0.000
+      unused share                              0.0%       0.0%       0.0%
+    Jobs, as the dispatchers count them
+      accepted                                     3          3          3
+      waiting                                      0          0          0
+      running                                      0          0          0
+      finished                                     3          3          3
+      in doubt                                     0          0          0
+    Jobs, as the simulator saw them
+      queued while a worker was idle               0          0          0
+      lost in a crash or on the way                0          0          0
+      turned away by a crashed dispatcher          0          0          0
+    Placements
+      with a good token                            0          2          2
+      refused for a void token                     0          0          0
+      blind                                        3          1          1
+    Network
+      tokens issued                                0         10         10
+      tokens lent                                  0          0          0
+      tokens lost on the way                       0          0          0
+      messages                                     6         16         16
+
+    """
+  arguments = "--workers 1 --dispatchers 1 {instant}"
+  with_tool(() => {
+    expect replay_day(day, arguments) == CommandResult { stdout }
+  })
+}
+
+test "a worker's crash loses the job that it runs, and one that's sent to it" with scenarios {
+  day = """
+    crash 10ms worker 2 10ms
+    job 100ms 1 1s
+    job 110ms 1 30ms
+    crash 150ms worker 2 50ms
+    crash 250ms worker 2 100ms
+    job 300ms 1 20ms
+    job 310ms 1 0s
+    """
+  stdout = """
+    job,dispatcher,arrival_us,work_us,wait_us,worker,placement,fate,counted
+    2,1,100000,1000000,1,2,token,lost,in doubt
+    3,1,110000,30000,1,1,token,finished,finished
+    6,1,300000,20000,,,,lost,in doubt
+    7,1,310000,0,1,1,token,finished,finished
+
+    """
+  arguments = "--jobs tokens --workers 2 --dispatchers 1 --lease 1h {instant}"
+  with_tool(() => {
+    expect replay_day(day, arguments) == CommandResult { stdout }
+  })
+}
+
+test "a dispatcher turns jobs away from the start of an outage until its end" with scenarios {
+  day = """
+    job 100ms 1 200ms
+    job 200ms 1 50ms
+    crash 200ms dispatcher 1 150ms
+    job 400ms 1 50ms
+    job 500ms 1 50ms
+    crash 300ms dispatcher 1 200ms
+    job 600ms 1 10ms
+    """
+  stdout = """
+    job,dispatcher,arrival_us,work_us,wait_us,worker,placement,fate,counted
+    1,1,100000,200000,1,1,token,finished,in doubt
+    2,1,200000,50000,,,,turned away,
+    4,1,400000,50000,,,,turned away,
+    5,1,500000,50000,1,1,blind,finished,finished
+    7,1,600000,10000,1,1,token,finished,finished
+
+    """
+  arguments = "--jobs tokens --workers 1 --dispatchers 1 --lease 1h {instant}"
+  with_tool(() => {
+    expect replay_day(day, arguments) == CommandResult { stdout }
+  })
+}
+
+test "jobs arrive in order of time and then of line, and none at or after --duration"
+    with scenarios {
+  day = "job 1.5s 2 2s\r\njob\t1500ms\t1\t100ms\r\n  job  1s  1  750ms\r\n"
+    + "job 2s 1 10ms\r\ncrash 2s worker 1 1s"
+  stdout = """
+    job,dispatcher,arrival_us,work_us,wait_us,worker,placement,fate,counted
+    3,1,1000000,750000,1,1,blind,finished,finished
+    1,2,1500000,2000000,250001,1,blind,finished,finished
+    2,1,1500000,100000,2250001,1,blind,finished,finished
+
+    """
+  arguments = "--jobs random --workers 1 --dispatchers 2 --duration 2s {instant}"
+  with_tool(() => {
+    expect replay_day(day, arguments) == CommandResult { stdout }
+  })
+}
+
+test "a drain waits for a dispatcher that's down with a job" with scenarios {
+  day = "job 100ms 1 10ms\njob 500ms 2 10ms\ncrash 500001us dispatcher 2 3s\n"
+  stdout = """
+    job,dispatcher,arrival_us,work_us,wait_us,worker,placement,fate,counted
+    1,1,100000,10000,4,1,blind,finished,finished
+    2,2,500000,10000,3000002,1,blind,finished,finished
+
+    """
+  arguments =
+    "--jobs trading --workers 1 --dispatchers 2 --latency 1us --token-loss 100 --job-loss 0"
+  with_tool(() => {
+    expect replay_day(day, arguments) == CommandResult { stdout }
+  })
+}
+
+fn expect_error(ended: CommandResult, exit_code: Int, words: Str) {
+  expect ended.exit_code == exit_code and ended.stdout == "" and ended.stderr.contains(words)
+}
+
+test "a replay that's bad, has no jobs or can't be read gives only an error" with scenarios {
+  with_tool(() => {
+    day = "# Tuesday\njob 1s 2 10ms\n\njob 2s 3 10ms\ncrash 1s worker 0 1s\n"
+    expect_error(replay_day(day, "--workers 3 --dispatchers 2"), 2, "line 4")
+    expect_error(replay_day(day, "--workers 3 --dispatchers 2 --duration 1ms"), 2, "line 4")
+    expect_error(replay_day("crash 1s worker 1 1s\n", "--jobs random"), 2, "no jobs")
+    expect_error(run_command("--replay missing.txt"), 1, "missing.txt")
+  })
+}
+
+test "a replay refuses the options for drawn traffic, even at their defaults" with scenarios {
+  with_tool(() => {
+    for option in [
+      "--load 85",
+      "--skew 1",
+      "--downtime 2s",
+      "--worker-restarts 20",
+      "--dispatcher-restarts 3",
+    ] {
+      for arguments in [copy option, option.replace(" ", "=")] {
+        expect_error(replay_day("job 1s 1 10ms\n", arguments), 2, option.cut(' ').0)
+      }
+    }
+  })
+}
+
+test "the whole file sets --duration and --job-time, unless they're given" with scenarios {
+  day = "job 0s 1 1s\njob 2s 1 3s\ncrash 70s worker 1 1us"
+  with_tool(() => {
+    for (given, spelled_out) in [
+      ("", "--duration 71s --job-time 2s --drain"),
+      ("--duration 1s", "--duration 1s --job-time 2s"),
+    ] {
+      expect replay_day(day, "--workers 1 {given}") == replay_day(day, "--workers 1 {spelled_out}")
+    }
+
+    implied = replay_day(day, "--workers 1")
+    expect implied.stdout.contains(" for 71s, ")
+    expect replay_day(day, "--workers 1 --duration=60s").stdout.contains(" for 60s, ")
+    expect replay_day(day, "--workers 1 --job-time 100ms").stdout != implied.stdout
   })
 }

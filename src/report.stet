@@ -65,8 +65,12 @@ fn csv_line(record: Record) -> Text {
 fn title(setup: Scenario) -> Text {
   workers = setup.workers.with_noun("worker", "workers")
   dispatchers = setup.dispatchers.with_noun("dispatcher", "dispatchers")
-  "{workers} and {dispatchers} for {setup.duration}, "
-    + "at {setup.load}% load with skew {setup.skew} (seed {setup.seed})"
+  source = match setup.replay {
+    some(file) => "replaying {file.text()}"
+    none => "at {setup.load}% load with skew {setup.skew}"
+  }
+
+  "{workers} and {dispatchers} for {setup.duration}, {source} (seed {setup.seed})"
 }
 
 fn Table.heading(edit self, text: Str) { @rows.push([text]) }

@@ -35,7 +35,9 @@ pub data Scenario {
   peers: Size = 3,                // how many peers a dispatcher asks when a job finds no token
   // how often an idle worker replaces its token (job time / 4 + latency * 10 by default)
   lease: Span? = none,
-  seed: Int = 1,         // the same seed gives the same run
+  seed: Int = 1,  // the same seed gives the same run
+  // take jobs and crashes from this file, which sets the default --duration and --job-time
+  replay: cli.File? = none,
   drain: Bool = false,   // go on past --duration, until no job is waiting or running
   jobs: Policy? = none,  // list this policy's jobs as CSV, in place of the report
 }
