@@ -2,6 +2,7 @@
 import cli
 import time
 import ./protocol { Job, Node }
+import ./traffic { eternity }
 
 pub data Outage { node: Node, start: Duration, length: Duration }
 
@@ -24,9 +25,33 @@ pub type Invalid = bad_line(number: Int, problem: Problem) | no_jobs
 
 type Line = job(Job) | crash(Outage) | skipped
 
+pub spec fn Cluster.has(self, node: Node) -> Bool {
+  match node {
+    :worker(id) => id < @workers
+    :dispatcher(id) => id < @dispatchers
+  }
+}
+
 pub fn parse(contents: [u8], cluster: Cluster) -> Replay {
+  // No file can name a node that isn't there, or make time run backward.
+  claim if succeeds {
+    every job in result.jobs {
+      cluster.has(:dispatcher(job.door)) and job.arrival >= 0s and job.work >= 0s
+    }
+  }
+
+  claim if succeeds {
+    every outage in result.outages {
+      cluster.has(outage.node) and outage.start >= 0s and outage.length > 0s
+    }
+  }
+
   var jobs = List<Job>(), outages = List<Outage>(), index = 0
   for line in (contents.strip_prefix("\u{feff}") else contents).split('\n') {
+    invariant every outage in outages {
+      cluster.has(outage.node) and outage.start >= 0s and outage.length > 0s
+    }
+
     parsed = parse_line(line.strip_suffix("\r") else line, index, cluster) catch problem {
       fail Invalid.bad_line(index + 1, problem)
     }
@@ -58,6 +83,10 @@ pub fn Replay.mean_work(self) -> Duration {
 
 // The first whole second after every job's arrival and every outage's start.
 pub fn Replay.duration(self) -> Duration {
+  // It cuts off no line, short of the end of time.
+  claim every job in @jobs { job.arrival < result or result == eternity }
+  claim every outage in @outages { outage.start < result or result == eternity }
+
   var latest = 0s
   for job in @jobs { latest = max(latest, job.arrival) }
   for outage in @outages { latest = max(latest, outage.start) }
