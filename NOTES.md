@@ -12,7 +12,7 @@
 6. No job runs twice.
 7. `--jobs` lists every job that arrives exactly once, and agrees with that policy's waits and job counts in the report for the same options.
 8. After a drain no job is waiting or running, and draining changes nothing before `--duration`.
-9. A report without `--replay`, `--drain` or `--jobs` doesn't pay for them, in its figures, its time or its memory.
+9. `--replay`, `--drain` and `--jobs` change nothing in a run that doesn't use them: not its report, its speed or its memory.
 
 ## Other rules
 - A worker runs one job at a time, in order of arrival, and leaves each token with a random dispatcher.
