@@ -199,7 +199,8 @@ fn Simulation.drain_one_event(edit self) {
   if event is not :arrival(_) { @apply(at, event) }
 }
 
-fn Simulation.apply(edit self, at: Duration, event: Event) {
+// With the drain as a second caller, this would be left out of line, which slows every run.
+inline fn Simulation.apply(edit self, at: Duration, event: Event) {
   @now = at
   @meter.advance(at)
   match event {
