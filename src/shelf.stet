@@ -1,24 +1,54 @@
-// The tokens that one dispatcher holds: at most one for each worker.
+// The tokens that one dispatcher holds: at most one for each worker. Those of the workers that it
+// avoids are set aside, so that a search for a preferred token needn't step over them.
 import sorted { SortedMap }
+import ./avoidance { Avoidance }
 import ./token { Token, WorkerId }
+
+type ByExpiry = SortedMap<(Duration, WorkerId), ()>
+data Aside { workers: Avoidance, by_expiry: ByExpiry }
 
 pub type Shelf {
   pub readonly tokens: Map<WorkerId, Token>,
-  by_expiry: SortedMap<(Duration, WorkerId), ()>,
+  preferred: ByExpiry,
+  aside: Box<Aside>? = none,  // It takes no room until a worker is avoided.
 }
-  claim @by_expiry.is_valid()
+  claim @preferred.is_valid()
+  claim if @aside is some(aside) { aside.by_expiry.is_valid() }
   claim every worker, token in @tokens {
-    token.worker == worker and @by_expiry.has((token.expires, worker))
+    token.worker == worker
+      and if @aside is some(aside) and aside.workers.has(worker) {
+        aside.by_expiry.has((token.expires, worker))
+      } else {
+        @preferred.has((token.expires, worker))
+      }
   }
-  claim every entry in @by_expiry.entries() {
-    @tokens.get(entry.key.1) is some(token) and token.expires == entry.key.0
+  claim every entry in @preferred.entries() {
+    (@tokens.get(entry.key.1) is some(token) and token.expires == entry.key.0)
+      and not (@aside is some(aside) and aside.workers.has(entry.key.1))
+  }
+  claim if @aside is some(aside) {
+    every entry in aside.by_expiry.entries() {
+      (@tokens.get(entry.key.1) is some(token) and token.expires == entry.key.0)
+        and aside.workers.has(entry.key.1)
+    }
   }
 
-pub fn Shelf.new() -> Shelf { Shelf { tokens: Map(), by_expiry: SortedMap.new() } }
+pub fn Shelf.new() -> Shelf { Shelf { tokens: Map(), preferred: SortedMap.new() } }
+
+const nobody = Avoidance()
+
+pub fn Shelf.avoided(self) -> read Avoidance {
+  if @aside is some(aside) { aside.workers } else { nobody }
+}
 
 // Whether any token here hasn't expired. Only its worker knows if it has been voided since.
 pub spec fn Shelf.has_available(self, now: Duration) -> Bool {
   any _, token in @tokens { token.expires > now }
+}
+
+// Whether any of those is from a worker that isn't avoided.
+pub spec fn Shelf.has_preferred(self, now: Duration) -> Bool {
+  any worker, token in @tokens { token.expires > now and not @avoided().has(worker) }
 }
 
 pub spec fn Shelf.covers(self, token: Token) -> Bool {
@@ -28,7 +58,17 @@ pub spec fn Shelf.covers(self, token: Token) -> Bool {
 pub fn Shelf.can_supply(self, now: Duration) -> Bool {
   claim result == @has_available(now)
 
-  @by_expiry.last()?.key is some((expires, _)) and expires > now
+  @can_supply_preferred(now) or (@aside is some(aside) and has_unexpired(aside.by_expiry, now))
+}
+
+pub fn Shelf.can_supply_preferred(self, now: Duration) -> Bool {
+  claim result == @has_preferred(now)
+
+  has_unexpired(@preferred, now)
+}
+
+fn has_unexpired(index: ByExpiry, now: Duration) -> Bool {
+  index.last()?.key is some((expires, _)) and expires > now
 }
 
 // Of two tokens from one worker, the newer stays, whichever came first.
@@ -44,13 +84,42 @@ pub fn Shelf.add(edit self, token: Token) {
     other == token.worker or @tokens.get(other) == (old @tokens).get(other)
   }
 
+  edit index = if edit @aside is some(aside) and aside.workers.has(token.worker) {
+    aside.by_expiry
+  } else {
+    @preferred
+  }
+
   if @tokens.get(token.worker) is some(held) {
     if not token.number.is_newer_than(held.number) { return }
-    _ = @by_expiry.remove((held.expires, held.worker))
+    _ = index.remove((held.expires, held.worker))
   }
 
   @tokens[token.worker] = token
-  _ = @by_expiry.put((token.expires, token.worker), ())
+  _ = index.put((token.expires, token.worker), ())
+}
+
+// Sets the worker's token aside, and any that come later, until `end`.
+pub fn Shelf.avoid(edit self, worker: WorkerId, end: Duration) {
+  if @aside is none {
+    @aside = Box.of(Aside { workers: Avoidance(), by_expiry: SortedMap.new() })
+  }
+
+  edit aside = @aside else panic("it has just been made")
+  aside.workers.start(worker, end)
+  if @tokens.get(worker) is some(token) { move(token, edit @preferred, edit aside.by_expiry) }
+}
+
+pub fn Shelf.end_avoidances(edit self, now: Duration) {
+  edit aside = @aside else return
+  while aside.workers.pop_ended(now) is some(worker) {
+    if @tokens.get(worker) is some(token) { move(token, edit aside.by_expiry, edit @preferred) }
+  }
+}
+
+fn move(token: Token, edit source: ByExpiry, edit target: ByExpiry) {
+  _ = source.remove((token.expires, token.worker))
+  _ = target.put((token.expires, token.worker), ())
 }
 
 // Removes the freshest token, which is the least likely to be void, unless it has expired.
@@ -66,10 +135,25 @@ pub fn Shelf.pop_freshest(edit self, now: Duration) -> Token? {
     result?.worker == other or @tokens.get(other) == (old @tokens).get(other)
   }
 
-  (expires, worker) = (try @by_expiry.last()).key
+  if edit @aside is some(aside)
+      and aside.by_expiry.last()?.key is some(key)
+      and not (@preferred.last()?.key is some(rival) and rival > key) {
+    return pop_last(edit aside.by_expiry, edit @tokens, now)
+  }
+
+  @pop_preferred(now)
+}
+
+// The same, but of the workers that aren't avoided.
+pub fn Shelf.pop_preferred(edit self, now: Duration) -> Token? {
+  pop_last(edit @preferred, edit @tokens, now)
+}
+
+fn pop_last(edit index: ByExpiry, edit tokens: Map<WorkerId, Token>, now: Duration) -> Token? {
+  (expires, worker) = (try index.last()).key
   if expires <= now { return none }
-  _ = @by_expiry.remove((expires, worker))
-  @tokens.swap_remove(worker)
+  _ = index.remove((expires, worker))
+  tokens.swap_remove(worker)
 }
 
 pub fn Shelf.drop_expired(edit self, now: Duration) {
@@ -78,9 +162,14 @@ pub fn Shelf.drop_expired(edit self, now: Duration) {
     token.expires > now and (old @tokens).get(worker) == token
   }
 
-  while @by_expiry.first()?.key is some((expires, worker)) and expires <= now {
-    _ = @by_expiry.remove((expires, worker))
-    _ = @tokens.swap_remove(worker)
+  drop_expired_in(edit @preferred, edit @tokens, now)
+  if edit @aside is some(aside) { drop_expired_in(edit aside.by_expiry, edit @tokens, now) }
+}
+
+fn drop_expired_in(edit index: ByExpiry, edit tokens: Map<WorkerId, Token>, now: Duration) {
+  while index.first()?.key is some((expires, worker)) and expires <= now {
+    _ = index.remove((expires, worker))
+    _ = tokens.swap_remove(worker)
   }
 }
 
