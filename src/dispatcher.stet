@@ -4,7 +4,7 @@ import ./follow_up { FollowUps, Timing }
 import ./ledger { Ledger }
 import ./protocol { DispatcherId, Job, JobId, Message, ToDispatcher }
 import ./shelf { Shelf }
-import ./token { Token }
+import ./token { Token, WorkerId }
 
 pub data Config {
   workers: Size,
@@ -13,6 +13,7 @@ pub data Config {
   peers_to_ask: Size,        // for each job that finds no token
   traffic_window: Duration,  // how long a job counts as recent
   follow_up: Timing,
+  avoid_time: Duration = 0s,  // how long a worker is avoided once a job there goes into doubt
 }
 
 pub type Event =
@@ -20,7 +21,7 @@ pub type Event =
   | receive(ToDispatcher)
   | wake
   | check(JobId)
-  | boot  // It restarts with its records of jobs, which are durable, but no tokens or timers.
+  | boot  // It restarts with its durable records of jobs, but no tokens, timers or avoided workers.
 
 pub type Action =
   | send(Message)
@@ -38,6 +39,7 @@ pub type Dispatcher {
   pub readonly held: Deque<Held> = Deque(),
   follow_ups: FollowUps,
   arrivals: Deque<Duration> = Deque(),  // when the recent jobs came
+  alarm: Duration = 0s,  // when it last asked to be woken for the end of an avoidance
 }
 
 pub fn Dispatcher.new(id: DispatcherId, config: Config, rng: Rng) -> Dispatcher {
@@ -111,11 +113,21 @@ pub spec fn spends_tokens_first(actions: [Action]) -> Bool {
 
 pub spec fn Dispatcher.held_jobs(self) -> [Job] { @held.items().map(held => held.job) }
 
+pub fn Dispatcher.avoids_all(self) -> Bool { @shelf.avoided().has_all(@config.workers) }
+
+// Whether there's a token that a job would take at once, and not only to keep from going blindly.
+pub fn Dispatcher.has_wanted_token(self, now: Duration) -> Bool {
+  if @avoids_all() { @shelf.can_supply(now) } else { @shelf.can_supply_preferred(now) }
+}
+
 pub fn Dispatcher.handle(edit self, now: Duration, event: Event) -> List<Action> {
-  // No job is placed blindly, or kept waiting, while a token is left.
+  // No job is placed blindly while a token is left, even an avoided worker's.
   claim if @shelf.has_available(now) {
-    @held.is_empty() and every action in result { not action.is_blind() }
+    every action in result { not action.is_blind() }
   }
+
+  // Nor is one kept waiting, unless it's to avoid the workers whose tokens are left.
+  claim if @has_wanted_token(now) { @held.is_empty() }
 
   // Nor does a job go blindly ahead of one that then gets a token.
   claim spends_tokens_first(result)
@@ -217,7 +229,8 @@ pub fn Dispatcher.handle(edit self, now: Duration, event: Event) -> List<Action>
 
   @forget_old_arrivals(now)
   @shelf.drop_expired(now)
-  actions: List<Action> = match event {
+  @shelf.end_avoidances(now)
+  var actions: List<Action> = match event {
     :arrive(job) => {
       @ledger.accept(job.id)
       @arrivals.push_back(now)
@@ -229,7 +242,9 @@ pub fn Dispatcher.handle(edit self, now: Duration, event: Event) -> List<Action>
     :boot => @recover(now)
   }
 
-  actions + @place_held_jobs(now)
+  actions += @place_held_jobs(now)
+  if @set_alarm(now) { actions.push(:wake_at(@alarm)) }
+  actions
 }
 
 fn Dispatcher.receive(edit self, now: Duration, message: ToDispatcher) -> List<Action> {
@@ -286,9 +301,11 @@ fn Dispatcher.receive(edit self, now: Duration, message: ToDispatcher) -> List<A
 fn Dispatcher.hold(edit self, now: Duration, job: Job) -> List<Action> {
   claim every action in result { not action.is_placement() and not action.is_loan() }
 
+  // If an avoidance has just ended, the token that's here may go to a job that's ahead in line.
+  gets_token = @held.is_empty() and @has_wanted_token(now)
   until = now + @config.patience
   @held.push_back(Held { job, until })
-  if @shelf.can_supply(now) or until <= now { return [] }
+  if gets_token or until <= now { return [] }
 
   var actions: List<Action> = [:wake_at(until)]
   for peer in @pick_peers() {
@@ -333,11 +350,27 @@ fn Dispatcher.check(edit self, now: Duration, id: JobId) -> List<Action> {
   var actions: List<Action> = [:check_at(check.next, id)]
   match check.step {
     :ask(worker) => actions.push(:send(:to_worker(worker, :inquire(id, @id))))
-    :doubt => @ledger.doubt(id)
+    :doubt(worker) => @doubt(now, id, worker)
     :rest => {}
   }
 
   actions
+}
+
+fn Dispatcher.doubt(edit self, now: Duration, id: JobId, worker: WorkerId) {
+  if @config.avoid_time > 0s and @ledger.open.get(id) != :in_doubt {
+    @shelf.avoid(worker, now + @config.avoid_time)
+  }
+
+  @ledger.doubt(id)
+}
+
+// When an avoidance ends, a held job may take that worker's token. One alarm at a time will do,
+// since no avoidance ends sooner than one that began before it. Returns whether it set a new one.
+fn Dispatcher.set_alarm(edit self, now: Duration) -> Bool {
+  if @held.is_empty() or now < @alarm { return false }
+  @alarm = @shelf.avoided().next_end() else return false
+  true
 }
 
 // It may have missed news while it was down, so it asks after every job that it had sent.
@@ -351,6 +384,7 @@ fn Dispatcher.recover(edit self, now: Duration) -> List<Action> {
   }
 
   @shelf = Shelf()
+  @alarm = 0s
   @arrivals.clear()
   var actions = @held.map(held => Action.wake_at(max(held.until, now)))
   for id in @follow_ups.hasten_all(now) { actions += @check(now, id) }
@@ -360,8 +394,10 @@ fn Dispatcher.recover(edit self, now: Duration) -> List<Action> {
 // Every job leaves through here, after every event.
 fn Dispatcher.place_held_jobs(edit self, now: Duration) -> List<Action> {
   claim if @shelf.has_available(now) {
-    @held.is_empty() and every action in result { not action.is_blind() }
+    every action in result { not action.is_blind() }
   }
+
+  claim if @has_wanted_token(now) { @held.is_empty() }
 
   claim every worker, token in old @shelf.tokens {
     @shelf.tokens.get(worker) == token or result.any(action => action.spends(token))
@@ -401,9 +437,11 @@ fn Dispatcher.place_held_jobs(edit self, now: Duration) -> List<Action> {
       }
     }
 
-    token = @shelf.pop_freshest(now)
-    if token is none and now < until { break }
-    worker = token?.worker else @rng.below(@config.workers)
+    if now < until and not @has_wanted_token(now) { break }
+
+    // Even an avoided worker's token comes before a blind placement.
+    token = @shelf.pop_preferred(now) else @shelf.pop_freshest(now)
+    worker = token?.worker else @shelf.avoided().pick(@config.workers, edit @rng)
     actions.push(:send(:to_worker(worker, :assign(job, token))))
     actions.push(:check_at(@follow_ups.start(now, job.id, worker), job.id))
     @held.pop_front()

@@ -1,5 +1,5 @@
 import ./ledger { Counts }
-import ./protocol { JobId }
+import ./protocol { JobId, Progress }
 import ./samples { job, token_of }
 
 const config = Config {
@@ -202,4 +202,109 @@ test "a refusal settles a doubt, and the worker that refused isn't asked again" 
   _ = dispatcher.handle(21s, :receive(:refuse(job(1))))
   expect dispatcher.ledger.counts() == Counts { accepted: 1, waiting: 1 }
   expect dispatcher.handle(22s, :check(1)).is_empty()
+}
+
+const wary = Config { ..config, workers: 3, avoid_time: 100s }
+
+// Sends the job to this worker, and has it go into doubt 11s later.
+fn Dispatcher.lose_job(edit self, sent_at: Duration, id: JobId, worker: WorkerId) {
+  _ = @handle(sent_at, :receive(:volunteer(token_of(worker))))
+  expect @react(sent_at, :arrive(job(id))) == [placement(id, token_of(worker))]
+  for delay in [10s, 11s] { _ = @handle(sent_at + delay, :check(id)) }
+}
+
+// Job 1 went into doubt at 11s, so worker 2 is avoided until 111s. The tokens came after that.
+fn avoiding_worker_2(tokens: [Token], settings: Config = wary) -> Dispatcher {
+  var dispatcher = holding([], settings)
+  dispatcher.lose_job(0s, 1, 2)
+  for token in tokens { _ = dispatcher.handle(11s, :receive(:volunteer(token))) }
+  dispatcher
+}
+
+fn Dispatcher.avoidances(self) -> List<(WorkerId, Duration)> {
+  @shelf.avoided().until.map((worker, end) => (worker, end)).sorted()
+}
+
+test "an avoided worker's token is passed over for exactly the time, whatever news comes" {
+  var dispatcher = avoiding_worker_2([token_of(0), token_of(1), token_of(2)])
+  _ = dispatcher.handle(12s, :receive(:report(1, each(Progress.all))))
+  expect dispatcher.react(111s - 1us, :arrive(job(2))) == [placement(2, token_of(1))]
+  expect dispatcher.react(111s, :arrive(job(3))) == [placement(3, token_of(2))]
+}
+
+test "blind jobs are spread evenly over the other workers" {
+  var dispatcher = avoiding_worker_2([], Config { ..wary, patience: 0s })
+  workers = List.filled_by(900, id => {
+    [:send(:to_worker(worker, _))] =
+      dispatcher.react(20s, :arrive(job(id + 2))) else panic("expected a placement")
+    worker
+  })
+
+  expect not workers.has(2) and 400 < workers.count(worker => worker == 0) < 500
+}
+
+test "an avoided worker's token is still used before a job is placed blindly" {
+  var dispatcher = avoiding_worker_2([token_of(2)], Config { ..wary, patience: 0s })
+  expect dispatcher.react(20s, :arrive(job(2))) == [placement(2, token_of(2))]
+  expect dispatcher.avoidances() == [(2, 111s)]
+}
+
+test "but only once the job has been held, and peers have been asked for a better one" {
+  var dispatcher = avoiding_worker_2([token_of(2)], Config { ..wary, peers_to_ask: 3 })
+  actions = dispatcher.react(20s, :arrive(job(2)))
+  expect actions.has(:wake_at(22s)) and requests_in(actions).size == 3
+  expect dispatcher.react(21s, :receive(:lend([token_of(1)]))) == [placement(2, token_of(1))]
+  _ = dispatcher.react(30s, :arrive(job(3)))
+  expect dispatcher.react(32s, :wake) == [placement(3, token_of(2))]
+}
+
+test "a held job takes an avoided worker's token as the avoidance ends" {
+  var dispatcher = avoiding_worker_2([token_of(2)])
+  expect dispatcher.react(110s, :arrive(job(2))) == [:wake_at(112s), :wake_at(111s)]
+  expect dispatcher.react(110.5s, :arrive(job(3))) == [:wake_at(112.5s)]
+  expect dispatcher.react(111s, :wake) == [placement(2, token_of(2))]
+}
+
+test "a job that comes just then, and finds that token taken, still gets its timer" {
+  var dispatcher = avoiding_worker_2([token_of(2)])
+  _ = dispatcher.react(110s, :arrive(job(2)))
+  expect dispatcher.react(111s, :arrive(job(3))) == [:wake_at(113s), placement(2, token_of(2))]
+}
+
+test "if every worker is avoided, a job takes the freshest token at once" {
+  var dispatcher = avoiding_worker_2([])
+  dispatcher.lose_job(20s, 2, 0)
+  dispatcher.lose_job(40s, 3, 1)
+  _ = dispatcher.handle(60s, :receive(:lend([token_of(0), token_of(1, expires: 2h), token_of(2)])))
+  expect dispatcher.react(60s, :arrive(job(4))) == [placement(4, token_of(1, expires: 2h))]
+}
+
+test "an avoided worker's token is borrowed and lent like any other" {
+  var dispatcher = avoiding_worker_2([])
+  _ = dispatcher.handle(20s, :receive(:lend([token_of(2)])))
+  expect dispatcher.handle(20s, :receive(:borrow(3, 1)))
+    == [:send(:to_dispatcher(3, :lend([token_of(2)])))]
+}
+
+test "asking in vain again starts the time again only if news had settled the doubt" {
+  (was_settled, end) = each((false, 111s), (true, 123s))
+  var dispatcher = avoiding_worker_2([])
+  if was_settled { _ = dispatcher.handle(12s, :receive(:report(1, :started))) }
+  for at in [22s, 23s] { _ = dispatcher.handle(at, :check(1)) }
+  expect dispatcher.avoidances() == [(2, end)]
+}
+
+test "another job's doubt starts the time again" {
+  var dispatcher = avoiding_worker_2([], Config { ..wary, patience: 0s })
+  dispatcher.lose_job(20s, 2, 2)
+  expect dispatcher.avoidances() == [(2, 131s)]
+}
+
+test "a restart forgets whom it avoided, and only new doubts count after it" {
+  var dispatcher = avoiding_worker_2([token_of(1)])
+  _ = dispatcher.handle(12s, :arrive(job(2)))
+  _ = dispatcher.handle(13s, :boot)
+  expect dispatcher.avoidances().is_empty()
+  for id in [1, 2] { _ = dispatcher.handle(14s, :check(id)) }
+  expect dispatcher.avoidances() == [(1, 114s)]
 }

@@ -11,7 +11,7 @@ pub data Timing {
 type Phase = resting | asked | answered
 data Sent { worker: WorkerId, at: Duration, due: Duration, phase: Phase }
 
-pub type Step = ask(WorkerId) | doubt | rest
+pub type Step = ask(WorkerId) | doubt(WorkerId) | rest
 pub data Check { step: Step, next: Duration }
 
 pub type FollowUps { timing: Timing, jobs: Map<JobId, Sent> = Map() }
@@ -42,7 +42,7 @@ pub fn FollowUps.check(edit self, now: Duration, id: JobId) -> Check? {
     return Check { step: :ask(sent.worker), next: sent.due }
   }
 
-  step: Step = if sent.phase == :answered { :rest } else { :doubt }
+  step: Step = if sent.phase == :answered { :rest } else { :doubt(sent.worker) }
   age = now - sent.at
   sent.phase = :resting
   sent.due = now + age

@@ -8,14 +8,14 @@ fn after_sending() -> FollowUps {
 test "a job's age runs from when it was sent" {
   var follow_ups = after_sending()
   expect follow_ups.check(110s, 1) == Check { step: :ask(5), next: 111s }
-  expect follow_ups.check(111s, 1) == Check { step: :doubt, next: 122s }
+  expect follow_ups.check(111s, 1) == Check { step: :doubt(5), next: 122s }
 }
 
 test "news from before an inquiry is no answer to it" {
   var follow_ups = after_sending()
   follow_ups.hear(1)
   expect follow_ups.check(110s, 1)?.step == :ask(5)
-  expect follow_ups.check(111s, 1)?.step == :doubt
+  expect follow_ups.check(111s, 1)?.step == :doubt(5)
 }
 
 test "after a restart, an inquiry that was under way is made again, answered or not" {
