@@ -56,6 +56,8 @@ test "a value that makes no sense is refused, by its option's name" with scenari
       "--jobs fastest",
       "--lease 2ms",
       "--lease 2499us",
+      "--avoid 0s",
+      "--avoid -1s",
     ] {
       ended = run_command(arguments)
       expect ended.exit_code == 2 and ended.stdout == ""
@@ -275,4 +277,224 @@ test "the whole file sets --duration and --job-time, unless they're given" with 
     expect replay_day(day, "--workers 1 --duration=60s").stdout.contains(" for 60s, ")
     expect replay_day(day, "--workers 1 --job-time 100ms").stdout != implied.stdout
   })
+}
+
+// A job that's lost goes into doubt 50,018us after it's sent.
+const one_door =
+  "--dispatchers 1 --job-time 10ms --lease 1h --latency 1us --token-duplicates 0 " + "--job-loss 0"
+
+fn expect_replay(day: Str, arguments: Str, stdout: Str) {
+  with_tool(() => {
+    expect replay_day(day, "{arguments} {one_door}") == CommandResult { stdout }
+  })
+}
+
+test "with --avoid, blind jobs keep away from a worker whose job is in doubt" with scenarios {
+  day = """
+    crash 10ms worker 2 10ms
+    crash 50ms worker 2 1m
+    job 100ms 1 10ms
+    job 200ms 1 10ms
+    job 201ms 1 10ms
+    job 202ms 1 10ms
+    job 203ms 1 10ms
+    job 204ms 1 10ms
+    job 205ms 1 10ms
+    job 206ms 1 10ms
+    job 207ms 1 10ms
+    job 208ms 1 10ms
+    """
+  stdout = """
+    job,dispatcher,arrival_us,work_us,wait_us,worker,placement,fate,counted
+    3,1,100000,10000,,,,lost,in doubt
+    4,1,200000,10000,1,1,token,finished,finished
+    5,1,201000,10000,9001,1,blind,finished,finished
+    6,1,202000,10000,18001,1,blind,finished,finished
+    7,1,203000,10000,27001,1,blind,finished,finished
+    8,1,204000,10000,36001,1,blind,finished,finished
+    9,1,205000,10000,45001,1,blind,finished,finished
+    10,1,206000,10000,54001,1,blind,finished,finished
+    11,1,207000,10000,63001,1,blind,finished,finished
+    12,1,208000,10000,72001,1,blind,finished,finished
+
+    """
+  expect_replay(day, "--avoid 10s --jobs tokens --workers 2 --token-loss 0", stdout)
+}
+
+test "under every policy, they all go to the one worker that's left" with scenarios {
+  day = """
+    crash 50ms worker 1 60ms
+    crash 50ms worker 2 60ms
+    job 100ms 1 10ms
+    job 200ms 1 10ms
+    job 201ms 1 10ms
+    job 202ms 1 10ms
+    job 203ms 1 10ms
+    job 204ms 1 10ms
+    job 205ms 1 10ms
+    job 206ms 1 10ms
+    job 207ms 1 10ms
+    """
+  stdout = """
+    2 workers and 1 dispatcher for 1s, replaying day.txt (seed 1)
+
+                                             random    tokens   trading
+    Wait of the jobs that started
+      mean                                 31.501ms  31.501ms  31.501ms
+      median                               27.001ms  27.001ms  27.001ms
+      95th percentile                      63.001ms  63.001ms  63.001ms
+      99th percentile                      63.001ms  63.001ms  63.001ms
+      longest                              63.001ms  63.001ms  63.001ms
+    Idleness, in worker-seconds
+      total                                   1.800     1.800     1.800
+      unused while jobs waited                0.069     0.069     0.069
+      unused share                             3.8%      3.8%      3.8%
+    Jobs, as the dispatchers count them
+      accepted                                    9         9         9
+      waiting                                     0         0         0
+      running                                     0         0         0
+      finished                                    8         8         8
+      in doubt                                    1         1         1
+    Jobs, as the simulator saw them
+      queued while a worker was idle              7         7         7
+      lost in a crash or on the way               1         1         1
+      turned away by a crashed dispatcher         0         0         0
+    Placements
+      with a good token                           0         0         0
+      refused for a void token                    0         0         0
+      blind                                       9         9         9
+    Network
+      tokens issued                               0         5         5
+      tokens lent                                 0         0         0
+      tokens lost on the way                      0         5         5
+      messages                                   36        41        41
+
+    """
+  expect_replay(day, "--avoid 10s --workers 2 --token-loss 100", stdout)
+}
+
+test "a worker is sent jobs again exactly --avoid after the doubt" with scenarios {
+  day = """
+    crash 10ms worker 2 10ms
+    crash 10ms worker 3 20ms
+    crash 50ms worker 3 150ms
+    job 100ms 1 10ms
+    job 1150017us 1 10ms
+    job 1150018us 1 10ms
+    """
+  stdout = """
+    job,dispatcher,arrival_us,work_us,wait_us,worker,placement,fate,counted
+    4,1,100000,10000,,,,lost,in doubt
+    5,1,1150017,10000,1,2,token,finished,finished
+    6,1,1150018,10000,1,3,token,finished,finished
+
+    """
+  expect_replay(day, "--avoid 1s --jobs trading --workers 3 --token-loss 0", stdout)
+}
+
+test "a second job's doubt starts --avoid again" with scenarios {
+  day = """
+    crash 10ms worker 2 10ms
+    crash 50ms worker 2 60ms
+    job 100ms 1 10ms
+    crash 120ms worker 2 80ms
+    job 130ms 1 10ms
+    job 1160ms 1 100ms
+    job 1200ms 1 10ms
+    """
+  stdout = """
+    job,dispatcher,arrival_us,work_us,wait_us,worker,placement,fate,counted
+    3,1,100000,10000,,,,lost,in doubt
+    5,1,130000,10000,,,,lost,in doubt
+    6,1,1160000,100000,1,1,token,finished,finished
+    7,1,1200000,10000,1,2,token,finished,finished
+
+    """
+  expect_replay(day, "--avoid 1s --jobs tokens --workers 2 --token-loss 0", stdout)
+}
+
+test "a dispatcher that avoids every worker places jobs as usual" with scenarios {
+  day = """
+    crash 50ms worker 1 60ms
+    job 100ms 1 10ms
+    job 200ms 1 10ms
+    job 205ms 1 10ms
+    """
+  stdout = """
+    job,dispatcher,arrival_us,work_us,wait_us,worker,placement,fate,counted
+    2,1,100000,10000,,,,lost,in doubt
+    3,1,200000,10000,1,1,token,finished,finished
+    4,1,205000,10000,5001,1,blind,finished,finished
+
+    """
+  expect_replay(day, "--avoid 10s --jobs tokens --workers 1 --token-loss 0", stdout)
+}
+
+test "a dispatcher's crash makes it forget whom it was avoiding" with scenarios {
+  day = """
+    crash 10ms worker 2 10ms
+    crash 50ms worker 2 60ms
+    job 100ms 1 10ms
+    crash 300ms dispatcher 1 10ms
+    crash 400ms worker 1 10ms
+    crash 420ms worker 2 10ms
+    job 500ms 1 10ms
+    """
+  stdout = """
+    job,dispatcher,arrival_us,work_us,wait_us,worker,placement,fate,counted
+    3,1,100000,10000,,,,lost,in doubt
+    7,1,500000,10000,1,2,token,finished,finished
+
+    """
+  expect_replay(day, "--avoid 10s --jobs tokens --workers 2 --token-loss 0", stdout)
+}
+
+test "a job that goes into doubt after a restart has its worker avoided" with scenarios {
+  day = """
+    crash 10ms worker 2 10ms
+    job 100ms 1 20ms
+    crash 110ms dispatcher 1 50ms
+    job 200ms 1 10ms
+    job 201ms 1 10ms
+    job 202ms 1 10ms
+    job 203ms 1 10ms
+    job 204ms 1 10ms
+    job 205ms 1 10ms
+    job 206ms 1 10ms
+    job 207ms 1 10ms
+    """
+  stdout = """
+    job,dispatcher,arrival_us,work_us,wait_us,worker,placement,fate,counted
+    2,1,100000,20000,1,2,token,finished,in doubt
+    4,1,200000,10000,1,1,blind,finished,finished
+    5,1,201000,10000,9001,1,blind,finished,finished
+    6,1,202000,10000,18001,1,blind,finished,finished
+    7,1,203000,10000,27001,1,blind,finished,finished
+    8,1,204000,10000,36001,1,blind,finished,finished
+    9,1,205000,10000,45001,1,blind,finished,finished
+    10,1,206000,10000,54001,1,blind,finished,finished
+    11,1,207000,10000,63001,1,blind,finished,finished
+
+    """
+  expect_replay(day, "--avoid 10s --jobs tokens --workers 2 --token-loss 0", stdout)
+}
+
+test "rather than go blindly, a job takes the token of a worker that's avoided" with scenarios {
+  day = """
+    crash 10ms worker 2 10ms
+    crash 50ms worker 2 60ms
+    job 100ms 1 10ms
+    job 200ms 1 10ms
+    job 201ms 1 10ms
+    job 202ms 1 10ms
+    """
+  stdout = """
+    job,dispatcher,arrival_us,work_us,wait_us,worker,placement,fate,counted
+    3,1,100000,10000,,,,lost,in doubt
+    4,1,200000,10000,1,1,token,finished,finished
+    5,1,201000,10000,1,2,token,finished,finished
+    6,1,202000,10000,8001,1,blind,finished,finished
+
+    """
+  expect_replay(day, "--avoid 10s --jobs tokens --workers 2 --token-loss 0", stdout)
 }

@@ -35,6 +35,8 @@ pub data Scenario {
   peers: Size = 3,                // how many peers a dispatcher asks when a job finds no token
   // how often an idle worker replaces its token (job time / 4 + latency * 10 by default)
   lease: Span? = none,
+  // how long a dispatcher avoids a worker after a job there goes into doubt (not at all by default)
+  avoid: Span? = none,
   seed: Int = 1,  // the same seed gives the same run
   // take jobs and crashes from this file, which sets the default --duration and --job-time
   replay: cli.File? = none,
@@ -73,6 +75,7 @@ pub fn Scenario.dispatcher_config(self, policy: Policy) -> dispatcher.Config {
       first_inquiry: (@job_time + @answer_time()) * 5,
       answer_time: @answer_time(),
     },
+    avoid_time: @avoid else 0s,
   }
 }
 

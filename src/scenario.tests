@@ -11,6 +11,7 @@ const chosen = Scenario {
   job_loss: 13,
   peers: 2,
   lease: 7s,
+  avoid: 9s,
 }
 
 test "workers get the chosen lease, unless placement is random" {
@@ -32,12 +33,15 @@ test "only a trading dispatcher asks peers, and holds a job for one round trip" 
     peers_to_ask: 2,
     traffic_window: 2s,
     follow_up: follow_up.Timing { first_inquiry: 10s + round_trip * 5, answer_time: round_trip },
+    avoid_time: 9s,
   }
 
   expect chosen.dispatcher_config(:trading) == trading
   expect chosen.dispatcher_config(each(:random, :tokens))
     == dispatcher.Config { ..trading, patience: 0s, peers_to_ask: 0 }
 }
+
+expect Scenario {}.dispatcher_config(:trading).avoid_time == 0s
 
 expect chosen.network_config()
   == network.Config { latency: 10ms, token_loss: 11, token_duplicates: 12, job_loss: 13 }
