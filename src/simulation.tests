@@ -80,6 +80,17 @@ test "a worker's crash loses jobs, and only those come to be doubted" {
   expect 0 < outcome.jobs.in_doubt <= outcome.lost_jobs
 }
 
+test "avoiding workers that are down for long loses far fewer jobs" {
+  setup = Scenario { ..calm, worker_restarts: 6, downtime: 30s }
+  policy = each(Policy.random, :tokens)
+  expect run(Scenario { ..setup, avoid: 10s }, policy).lost_jobs * 2 < run(setup, policy).lost_jobs
+}
+
+test "if no job goes into doubt, --avoid changes nothing" {
+  policy = each(Policy.all)
+  expect run(Scenario { ..calm, avoid: 10s }, policy) == run(calm, policy)
+}
+
 test "a dispatcher that's down turns jobs away, and doubts those that finished meanwhile" {
   outcome = run(Scenario { ..calm, dispatcher_restarts: 6 }, :random)
   expect outcome.tally.turned_away > 0
@@ -199,6 +210,7 @@ data Storm {
   downtime: Few,
   peers: Few,
   lease: Few,
+  avoid: Few?,
 }
 
 fn Storm.scenario(self) -> Scenario {
@@ -219,6 +231,7 @@ fn Storm.scenario(self) -> Scenario {
     downtime: [1us, 2ms, 50ms, 300ms, 3s][@downtime],
     peers: [3, 0, 1, 2, 99][@peers],
     lease: if @lease == 0 { none } else { latency * 5 + [20ms, 100ms, 1s, 1h][@lease - 1] },
+    avoid: @avoid.map(choice => [300ms, 1us, 20ms, 1s, 1h][choice]),
   }
 }
 
@@ -437,12 +450,17 @@ data Model {
   waits: List<Duration> = [],
   sent_in_time: Size = 0,  // how many of `sent` came before the drain
   undelivered_in_time: Size = 0,
+  avoid: Duration?,
+  doubts: List<(DispatcherId, WorkerId, Duration)> = [],  // since each dispatcher's last crash
+  last_told: Map<DispatcherId, Duration> = Map(),
+  passed_over: Int = 0,   // jobs that took a token when an avoided worker's was fresher
+  last_resorts: Int = 0,  // jobs that took an avoided worker's token
 }
 
 fn Model.after_run(setup: Scenario, policy: Policy, day: Replay? = none) -> Model {
   Simulation { traffic, network, workers, dispatchers, agenda, .. } = Simulation(setup, policy, day)
   var first_events = copy agenda
-  var model = Model { traffic, network, workers, dispatchers, pending: [] }
+  var model = Model { traffic, network, workers, dispatchers, pending: [], avoid: setup.avoid }
   while first_events.pop_before(24h) is some(next) { model.pending.push(next) }
   while model.pending.find_min_by(next => next.0) is some(index) {
     (at, event) = model.pending.remove(index)
@@ -486,6 +504,7 @@ fn Model.apply(edit self, event: Event) {
     :dispatcher_timer(id, timer) => _ = @tell_dispatcher(id, timer)
     :crash(node) => {
       @down.push(node)
+      @doubts.retain(doubt => node != :dispatcher(doubt.0))
       @pending.retain(next => not (next.1 is :dispatcher_timer(id, _) and node == :dispatcher(id)))
       :worker(id) = node else return
       if @workers[id].running is some(job) { @crashed_with.push_unique(job) }
@@ -542,7 +561,14 @@ fn Model.tell_worker(edit self, id: WorkerId, event: worker.Event) -> Bool {
 // Returns false if the dispatcher is down.
 fn Model.tell_dispatcher(edit self, id: DispatcherId, event: dispatcher.Event) -> Bool {
   if @down.has(:dispatcher(id)) { return false }
-  for action in @dispatchers[id].handle(@now, event) {
+  if event is not :boot and @last_told.get(id) != @now { @expect_no_needless_hold(id, @now - 1us) }
+  @last_told[id] = @now
+  before = copy @dispatchers[id]
+  actions = @dispatchers[id].handle(@now, event)
+  @note_doubts(id, before)
+  @check_placements(id, actions)
+  @expect_no_needless_hold(id, @now)
+  for action in actions {
     match action {
       :send(message) => @send(message)
       :wake_at(at) => @pending.push((at, :dispatcher_timer(id, :wake)))
@@ -551,6 +577,51 @@ fn Model.tell_dispatcher(edit self, id: DispatcherId, event: dispatcher.Event) -
   }
 
   true
+}
+
+fn Model.note_doubts(edit self, id: DispatcherId, before: Dispatcher) {
+  for job, status in copy @dispatchers[id].ledger.open {
+    if status != :in_doubt or before.ledger.open.get(job) == :in_doubt { continue }
+    sent = @sent.last_where(message => message is :to_worker(_, _) and message.job()?.id == job)
+    some(:to_worker(worker, _)) = sent else panic("it had been sent")
+    @doubts.push((id, worker, @now))
+  }
+}
+
+// The workers that this dispatcher isn't avoiding, or all of them if it's avoiding all.
+fn Model.wanted_workers(self, id: DispatcherId, at: Duration) -> List<Int> {
+  everyone = List.filled_by(@workers.size, worker => Int(worker))
+  time = @avoid else return everyone
+  others = everyone.filter(worker => {
+    not @doubts.any(doubt => doubt.0 == id and doubt.1 == worker and at < doubt.2 + time)
+  })
+
+  if others.is_empty() { everyone } else { others }
+}
+
+fn Model.expect_no_needless_hold(self, id: DispatcherId, at: Duration) {
+  if @dispatchers[id].held.is_empty() { return }
+  wanted = @wanted_workers(id, at)
+  expect @dispatchers[id].shelf.tokens.all(
+    (worker, token) => token.expires <= at or not wanted.has(worker)
+  )
+}
+
+fn freshest(tokens: [Token]) -> Token? { tokens.max_by(token => (token.expires, token.worker)) }
+
+// Goes backward, to put each token that was spent back among those that the dispatcher had.
+fn Model.check_placements(edit self, id: DispatcherId, actions: [dispatcher.Action]) {
+  var tokens = @dispatchers[id].shelf.tokens.values().filter(token => token.expires > @now)
+  for action in reverse actions {
+    :send(:to_worker(worker, :assign(_, spent))) = action else continue
+    if spent is some(token) { tokens.push(token) }
+    wanted = @wanted_workers(id, @now)
+    expect spent
+      == (freshest(tokens.filter(token => wanted.has(token.worker))) else freshest(tokens))
+    expect spent is not none or wanted.has(worker)
+    if spent != freshest(tokens) { @passed_over += 1 }
+    if not wanted.has(worker) { @last_resorts += 1 }
+  }
 }
 
 fn Model.send(edit self, message: Message) {
@@ -675,6 +746,7 @@ test "so they are in a larger cluster, where everything that's counted happens" 
     downtime: 200ms,
     drain: each(false, true),
     jobs: :trading,
+    avoid: each(none, 500ms),
   }
 
   model = Model.after_run(setup, :trading)
@@ -685,6 +757,7 @@ test "so they are in a larger cluster, where everything that's counted happens" 
   expect loan_sizes_in(model.undelivered).any(size => size > 1)
   expect model.idle_when_queued.has(0) and model.idle_when_queued.has(1)
   expect 0 < model.crashed_with.size < model.lost_jobs()
+  if setup.avoid is not none { expect model.passed_over > 0 and model.last_resorts > 0 }
 }
 
 // A line of a replay. Its times are on a coarse grid, so that many coincide, and some are at or
