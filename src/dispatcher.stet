@@ -230,7 +230,7 @@ pub fn Dispatcher.handle(edit self, now: Duration, event: Event) -> List<Action>
   @forget_old_arrivals(now)
   @shelf.drop_expired(now)
   @shelf.end_avoidances(now)
-  var actions: List<Action> = match event {
+  actions: List<Action> = match event {
     :arrive(job) => {
       @ledger.accept(job.id)
       @arrivals.push_back(now)
@@ -242,9 +242,8 @@ pub fn Dispatcher.handle(edit self, now: Duration, event: Event) -> List<Action>
     :boot => @recover(now)
   }
 
-  actions += @place_held_jobs(now)
-  if @set_alarm(now) { actions.push(:wake_at(@alarm)) }
-  actions
+  if @held.is_empty() { return actions }
+  actions + @place_held_jobs(now) + @set_alarm(now)
 }
 
 fn Dispatcher.receive(edit self, now: Duration, message: ToDispatcher) -> List<Action> {
@@ -366,11 +365,11 @@ fn Dispatcher.doubt(edit self, now: Duration, id: JobId, worker: WorkerId) {
 }
 
 // When an avoidance ends, a held job may take that worker's token. One alarm at a time will do,
-// since no avoidance ends sooner than one that began before it. Returns whether it set a new one.
-fn Dispatcher.set_alarm(edit self, now: Duration) -> Bool {
-  if @held.is_empty() or now < @alarm { return false }
-  @alarm = @shelf.avoided().next_end() else return false
-  true
+// since no avoidance ends sooner than one that began before it.
+fn Dispatcher.set_alarm(edit self, now: Duration) -> List<Action> {
+  if @held.is_empty() or now < @alarm { return [] }
+  @alarm = @shelf.avoided().next_end() else return []
+  [:wake_at(@alarm)]
 }
 
 // It may have missed news while it was down, so it asks after every job that it had sent.
