@@ -52,6 +52,13 @@ pub spec fn Action.is_placement(self) -> Bool { self is :send(:to_worker(_, :ass
 
 pub spec fn Action.is_loan(self) -> Bool { self is :send(:to_dispatcher(_, :lend(_))) }
 
+spec fn Action.is_refusal(self) -> Bool { self is :send(:to_dispatcher(_, :refuse(_))) }
+
+// Whether it carries neither a job nor a loan.
+spec fn Action.moves_nothing(self) -> Bool {
+  not @is_placement() and not @is_loan() and not @is_refusal()
+}
+
 pub spec fn Action.spent(self) -> Token? {
   if self is :send(:to_worker(_, :assign(_, token))) { token } else { none }
 }
@@ -113,11 +120,40 @@ pub spec fn spends_tokens_first(actions: [Action]) -> Bool {
 
 pub spec fn Dispatcher.held_jobs(self) -> [Job] { @held.items().map(held => held.job) }
 
-pub fn Dispatcher.avoids_all(self) -> Bool { @shelf.avoided().has_all(@config.workers) }
+pub spec fn Dispatcher.avoided_until(self) -> read Map<WorkerId, Duration> {
+  @shelf.avoided().until
+}
 
-// Whether there's a token that a job would take at once, and not only to keep from going blindly.
-pub fn Dispatcher.has_wanted_token(self, now: Duration) -> Bool {
-  if @avoids_all() { @shelf.can_supply(now) } else { @shelf.can_supply_preferred(now) }
+pub spec fn Dispatcher.avoids_all(self) -> Bool { @avoided_until().size >= @config.workers }
+
+// Whether this event has put a job at that worker in doubt.
+pub spec fn Dispatcher.has_new_doubt(
+  self,
+  before: Dispatcher,
+  event: Event,
+  worker: WorkerId,
+) -> Bool {
+  event is :check(id)
+    and before.follow_ups.worker_of(id) == worker
+    and before.ledger.open.get(id) != :in_doubt
+    and @ledger.open.get(id) == :in_doubt
+}
+
+// Unless every worker is avoided, a job goes to one that is only with its token, and only if no
+// other worker's token is left.
+pub spec fn Dispatcher.keeps_away(self, now: Duration, actions: [Action]) -> Bool {
+  @avoids_all() or every action in actions {
+    if action is :send(:to_worker(worker, :assign(_, token))) and @shelf.avoided().has(worker) {
+      token is not none and not @shelf.has_preferred(now)
+    }
+  }
+}
+
+// Whether a job that joins the line now can leave at once, or has a timer among these actions.
+spec fn Dispatcher.sees_to_next_job(self, now: Duration, actions: [Action]) -> Bool {
+  (@held.is_empty() and @has_wanted_token(now))
+    or now + @config.patience <= now
+    or actions.has(:wake_at(now + @config.patience))
 }
 
 pub fn Dispatcher.handle(edit self, now: Duration, event: Event) -> List<Action> {
@@ -127,7 +163,9 @@ pub fn Dispatcher.handle(edit self, now: Duration, event: Event) -> List<Action>
   }
 
   // Nor is one kept waiting, unless it's to avoid the workers whose tokens are left.
-  claim if @has_wanted_token(now) { @held.is_empty() }
+  claim if @shelf.has_preferred(now) or (@avoids_all() and @shelf.has_available(now)) {
+    @held.is_empty()
+  }
 
   // Nor does a job go blindly ahead of one that then gets a token.
   claim spends_tokens_first(result)
@@ -227,6 +265,29 @@ pub fn Dispatcher.handle(edit self, now: Duration, event: Event) -> List<Action>
     (old @ledger.open).has(id) or (event is :arrive(job) and job.id == id)
   }
 
+  // A worker is avoided only from when a job there goes into doubt, and for just the given time. A
+  // restart ends that.
+  claim every worker, end in @avoided_until() {
+    (event is not :boot and (old self).avoided_until().get(worker) == end and now < end)
+      or (end == now + @config.avoid_time and @has_new_doubt(old self, event, worker))
+  }
+
+  // Each such doubt starts the time again, and nothing else but a restart cuts it short.
+  claim every worker: WorkerId {
+    if @config.avoid_time > 0s and @has_new_doubt(old self, event, worker) {
+      @avoided_until().get(worker) == now + @config.avoid_time
+    } else if (old self).avoided_until().get(worker) is some(end) and now < end {
+      event is :boot or @avoided_until().get(worker) == end
+    }
+  }
+
+  claim @keeps_away(now, result)
+
+  // A job that's left in line has a timer for its deadline, if that's still to come.
+  claim if event.job() is not none and not @held.is_empty() {
+    result.has(:wake_at(now + @config.patience)) or now + @config.patience <= now
+  }
+
   @forget_old_arrivals(now)
   @shelf.drop_expired(now)
   @shelf.end_avoidances(now)
@@ -247,7 +308,7 @@ pub fn Dispatcher.handle(edit self, now: Duration, event: Event) -> List<Action>
 }
 
 fn Dispatcher.receive(edit self, now: Duration, message: ToDispatcher) -> List<Action> {
-  claim every action in result { not action.is_placement() }
+  claim every action in result { not action.is_placement() and not action.is_refusal() }
   claim @held.items()
     == if message is :refuse(job) {
       (old @held).items() + [Held { job, until: now + @config.patience }]
@@ -278,6 +339,18 @@ fn Dispatcher.receive(edit self, now: Duration, message: ToDispatcher) -> List<A
       or result.any(action => action.lends(token))
   }
 
+  claim @shelf.avoids_same_as(old @shelf)
+  claim @ledger.accepted == old @ledger.accepted
+  claim every id: JobId {
+    @ledger.open.get(id) == match ((old @ledger.open).get(id), message) {
+      (some(status), :report(about, progress)) if about == id => status.after(progress)
+      (some(status), :refuse(job)) if job.id == id => status.after(:waiting)
+      (status, _) => status
+    }
+  }
+
+  claim if message is :refuse(_) { (old self).sees_to_next_job(now, result) }
+
   match message {
     :volunteer(token) => @shelf.add(token)
     :borrow(borrower, traffic) => return @lend(now, borrower, traffic)
@@ -298,7 +371,8 @@ fn Dispatcher.receive(edit self, now: Duration, message: ToDispatcher) -> List<A
 
 // Puts the job in line for a token, and asks peers for some if there's none here.
 fn Dispatcher.hold(edit self, now: Duration, job: Job) -> List<Action> {
-  claim every action in result { not action.is_placement() and not action.is_loan() }
+  claim every action in result { action.moves_nothing() }
+  claim (old self).sees_to_next_job(now, result)
 
   // If an avoidance has just ended, the token that's here may go to a job that's ahead in line.
   gets_token = @held.is_empty() and @has_wanted_token(now)
@@ -312,6 +386,12 @@ fn Dispatcher.hold(edit self, now: Duration, job: Job) -> List<Action> {
   }
 
   actions
+}
+
+// Whether there's a token that a job would take at once, and not only to keep from going blindly.
+fn Dispatcher.has_wanted_token(self, now: Duration) -> Bool {
+  avoids_all = @shelf.avoided().has_all(@config.workers)
+  if avoids_all { @shelf.can_supply(now) } else { @shelf.can_supply_preferred(now) }
 }
 
 fn Dispatcher.pick_peers(edit self) -> Set<DispatcherId> {
@@ -343,7 +423,7 @@ fn Dispatcher.forget_old_arrivals(edit self, now: Duration) {
 }
 
 fn Dispatcher.check(edit self, now: Duration, id: JobId) -> List<Action> {
-  claim every action in result { not action.is_placement() and not action.is_loan() }
+  claim every action in result { action.moves_nothing() }
 
   check = @follow_ups.check(now, id) else return []
   var actions: List<Action> = [:check_at(check.next, id)]
@@ -367,6 +447,8 @@ fn Dispatcher.doubt(edit self, now: Duration, id: JobId, worker: WorkerId) {
 // When an avoidance ends, a held job may take that worker's token. One alarm at a time will do,
 // since no avoidance ends sooner than one that began before it.
 fn Dispatcher.set_alarm(edit self, now: Duration) -> List<Action> {
+  claim every action in result { action is :wake_at(_) }
+
   if @held.is_empty() or now < @alarm { return [] }
   @alarm = @shelf.avoided().next_end() else return []
   [:wake_at(@alarm)]
@@ -374,7 +456,8 @@ fn Dispatcher.set_alarm(edit self, now: Duration) -> List<Action> {
 
 // It may have missed news while it was down, so it asks after every job that it had sent.
 fn Dispatcher.recover(edit self, now: Duration) -> List<Action> {
-  claim every action in result { not action.is_placement() and not action.is_loan() }
+  claim every action in result { action.moves_nothing() }
+  claim @shelf.tokens.is_empty() and @avoided_until().is_empty()
   claim @ledger.accepted == old @ledger.accepted
   claim every id, _ in old @ledger.open { @ledger.open.has(id) }
   claim every id: JobId {
@@ -382,11 +465,11 @@ fn Dispatcher.recover(edit self, now: Duration) -> List<Action> {
       or ((old @ledger.open).has(id) and @ledger.open.get(id) == :in_doubt)
   }
 
-  @shelf = Shelf()
-  @alarm = 0s
   @arrivals.clear()
   var actions = @held.map(held => Action.wake_at(max(held.until, now)))
   for id in @follow_ups.hasten_all(now) { actions += @check(now, id) }
+  @shelf = Shelf()
+  @alarm = 0s
   actions
 }
 
@@ -403,10 +486,12 @@ fn Dispatcher.place_held_jobs(edit self, now: Duration) -> List<Action> {
   }
 
   claim every worker, token in @shelf.tokens { (old @shelf.tokens).get(worker) == token }
-  claim every action in result { not action.is_loan() }
-  claim spends_tokens_first(result)
+  claim every action in result { not action.is_loan() and not action.is_refusal() }
+  claim spends_tokens_first(result) and @keeps_away(now, result)
   claim placed_jobs(result) + @held_jobs() == (old self).held_jobs()
   claim every held in @held.items() { (old @held).items().has(held) }
+  claim if (old self).has_wanted_token(now) and (old @held).size == 1 { @held.is_empty() }
+  claim @shelf.avoids_same_as(old @shelf)
   claim if @held.first() is some(head) { now < head.until }
   claim every action in result {
     if action.spent() is some(token) {
@@ -421,6 +506,7 @@ fn Dispatcher.place_held_jobs(edit self, now: Duration) -> List<Action> {
   var actions = List<Action>()
   while @held.first() is some(Held { job, until }) {
     invariant placed_jobs(actions) + @held_jobs() == (old self).held_jobs()
+    invariant @keeps_away(now, actions)
     invariant every worker, token in @shelf.tokens { (old @shelf.tokens).get(worker) == token }
     invariant every token: Token {
       actions.count(action => action.spends(token))

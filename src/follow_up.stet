@@ -18,6 +18,8 @@ pub type FollowUps { timing: Timing, jobs: Map<JobId, Sent> = Map() }
 
 pub fn FollowUps.new(timing: Timing) -> FollowUps { FollowUps { timing } }
 
+pub spec fn FollowUps.worker_of(self, id: JobId) -> WorkerId? { @jobs.get(id)?.worker }
+
 // Returns when to check on the job.
 pub fn FollowUps.start(edit self, now: Duration, id: JobId, worker: WorkerId) -> Duration {
   due = now + @timing.first_inquiry

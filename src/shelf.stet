@@ -41,6 +41,10 @@ pub fn Shelf.avoided(self) -> read Avoidance {
   if @aside is some(aside) { aside.workers } else { nobody }
 }
 
+pub spec fn Shelf.avoids_same_as(self, other: Shelf) -> Bool {
+  identical(@avoided(), other.avoided())
+}
+
 // Whether any token here hasn't expired. Only its worker knows if it has been voided since.
 pub spec fn Shelf.has_available(self, now: Duration) -> Bool {
   any _, token in @tokens { token.expires > now }
@@ -73,6 +77,7 @@ fn has_unexpired(index: ByExpiry, now: Duration) -> Bool {
 
 // Of two tokens from one worker, the newer stays, whichever came first.
 pub fn Shelf.add(edit self, token: Token) {
+  claim @avoids_same_as(old self)
   claim if (old @tokens).get(token.worker) is some(held)
       and not token.number.is_newer_than(held.number) {
     @tokens.get(token.worker) == held
@@ -101,6 +106,11 @@ pub fn Shelf.add(edit self, token: Token) {
 
 // Sets the worker's token aside, and any that come later, until `end`.
 pub fn Shelf.avoid(edit self, worker: WorkerId, end: Duration) {
+  claim identical(@tokens, old @tokens) and @avoided().until.get(worker) == end
+  claim every other: WorkerId {
+    other == worker or @avoided().until.get(other) == (old self).avoided().until.get(other)
+  }
+
   if @aside is none {
     @aside = Box.of(Aside { workers: Avoidance(), by_expiry: SortedMap.new() })
   }
@@ -111,8 +121,21 @@ pub fn Shelf.avoid(edit self, worker: WorkerId, end: Duration) {
 }
 
 pub fn Shelf.end_avoidances(edit self, now: Duration) {
+  claim identical(@tokens, old @tokens)
+  claim every worker, end in @avoided().until {
+    now < end and (old self).avoided().until.get(worker) == end
+  }
+
+  claim every worker, end in (old self).avoided().until {
+    end <= now or @avoided().until.get(worker) == end
+  }
+
   edit aside = @aside else return
+  spec before = aside.workers.until
   while aside.workers.pop_ended(now) is some(worker) {
+    invariant every id, end in aside.workers.until { before.get(id) == end }
+    invariant every id, end in before { end <= now or aside.workers.until.get(id) == end }
+
     if @tokens.get(worker) is some(token) { move(token, edit aside.by_expiry, edit @preferred) }
   }
 }
@@ -124,6 +147,7 @@ fn move(token: Token, edit source: ByExpiry, edit target: ByExpiry) {
 
 // Removes the freshest token, which is the least likely to be void, unless it has expired.
 pub fn Shelf.pop_freshest(edit self, now: Duration) -> Token? {
+  claim @avoids_same_as(old self)
   claim (result is not none) == (old self).has_available(now)
   claim if result is some(token) {
     token.expires > now
@@ -146,6 +170,19 @@ pub fn Shelf.pop_freshest(edit self, now: Duration) -> Token? {
 
 // The same, but of the workers that aren't avoided.
 pub fn Shelf.pop_preferred(edit self, now: Duration) -> Token? {
+  claim @avoids_same_as(old self)
+  claim (result is not none) == (old self).has_preferred(now)
+  claim if result is some(token) {
+    token.expires > now
+      and (old @tokens).get(token.worker) == token
+      and not @tokens.has(token.worker)
+      and not @avoided().has(token.worker)
+  }
+
+  claim every other: WorkerId {
+    result?.worker == other or @tokens.get(other) == (old @tokens).get(other)
+  }
+
   pop_last(edit @preferred, edit @tokens, now)
 }
 
@@ -157,24 +194,32 @@ fn pop_last(edit index: ByExpiry, edit tokens: Map<WorkerId, Token>, now: Durati
 }
 
 pub fn Shelf.drop_expired(edit self, now: Duration) {
+  claim @avoids_same_as(old self)
   claim every worker, token in old @tokens { token.expires <= now or @tokens.get(worker) == token }
   claim every worker, token in @tokens {
     token.expires > now and (old @tokens).get(worker) == token
   }
 
-  drop_expired_in(edit @preferred, edit @tokens, now)
-  if edit @aside is some(aside) { drop_expired_in(edit aside.by_expiry, edit @tokens, now) }
-}
+  while @preferred.first()?.key is some((expires, worker)) and expires <= now {
+    invariant every id, token in @tokens { (old @tokens).get(id) == token }
 
-fn drop_expired_in(edit index: ByExpiry, edit tokens: Map<WorkerId, Token>, now: Duration) {
-  while index.first()?.key is some((expires, worker)) and expires <= now {
-    _ = index.remove((expires, worker))
-    _ = tokens.swap_remove(worker)
+    _ = @preferred.remove((expires, worker))
+    _ = @tokens.swap_remove(worker)
+  }
+
+  edit aside = @aside else return
+  while aside.by_expiry.first()?.key is some((expires, worker)) and expires <= now {
+    invariant every id, token in @tokens { (old @tokens).get(id) == token }
+
+    _ = aside.by_expiry.remove((expires, worker))
+    _ = @tokens.swap_remove(worker)
   }
 }
 
 // Removes half of the unexpired tokens, rounded up.
 pub fn Shelf.pop_half(edit self, now: Duration) -> List<Token> {
+  claim @avoids_same_as(old self)
+
   // No token is both lent and kept, and no unexpired one goes missing.
   claim every token in result {
     (old @tokens).get(token.worker) == token and not @tokens.has(token.worker)
