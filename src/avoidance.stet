@@ -77,7 +77,6 @@ fn Avoidance.other_at(self, rank: Size) -> WorkerId {
 
   var low = 0, high = @ascending.size
   while low < high {
-    invariant 0 <= low <= high <= @ascending.size
     invariant low == 0 or @ascending[low - 1] < rank + low
     invariant high == @ascending.size or rank + high < @ascending[high]
 

@@ -232,6 +232,9 @@ pub fn Shelf.pop_half(edit self, now: Duration) -> List<Token> {
   @drop_expired(now)
   var half = List<Token>()
   while half.size < @tokens.size {
+    // The proof passes without this, but only by the longer search.
+    invariant every worker, token in @tokens { (old @tokens).get(worker) == token }
+
     half.push(@pop_freshest(now) else panic("the expired tokens have been dropped"))
   }
 
