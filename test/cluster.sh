@@ -38,6 +38,15 @@ head -n "$(wc -l < shown)" report | diff shown -
 simulate --workers 50000 --dispatchers 2 --duration 50ms
 simulate --workers 1 --load 100000 --duration 5s
 
+# README.md gives these losses.
+simulate --downtime 30s --avoid 10s
+test "$(row "lost in a crash or on the way" | awk '{ print $1, $2 }')" = "1299 627"
+
+# Most of a large cluster comes to be avoided, and the drain still ends.
+simulate --workers 20000 --dispatchers 1 --dispatcher-restarts 0 --duration 1s --job-loss 30 \
+  --avoid 1h --drain
+test "$({ row waiting; row running; } | tr -d ' \n')" = 000000
+
 # A report that can't be written is an error.
 code=0
 "$PROGRAM" --duration 1ms > /dev/full || code=$?
