@@ -498,3 +498,75 @@ test "rather than go blindly, a job takes the token of a worker that's avoided" 
     """
   expect_replay(day, "--avoid 10s --jobs tokens --workers 2 --token-loss 0", stdout)
 }
+
+test "worker K of N's first token lasts K/N of the lease, at each restart too" with scenarios {
+  day = """
+    job 60ms 1 7ms
+    job 65ms 1 9ms
+    crash 1s worker 1 2s
+    crash 1s worker 2 2s
+    crash 1s worker 3 2s
+    job 6s 1 100ms
+    job 6015ms 1 10ms
+    crash 7s worker 3 1s
+    crash 7s worker 2 1001ms
+    crash 7s worker 1 1002ms
+    job 8005ms 1 10ms
+    """
+  stdout = """
+    job,dispatcher,arrival_us,work_us,wait_us,worker,placement,fate,counted
+    1,1,60000,7000,1,2,token,finished,finished
+    2,1,65000,9000,1,3,token,finished,finished
+    6,1,6000000,100000,1,2,token,finished,finished
+    7,1,6015000,10000,1,1,token,finished,finished
+    11,1,8005000,10000,1,3,token,finished,finished
+
+    """
+  arguments = "--jobs tokens --workers 3 --dispatchers 1 --lease 30ms {instant}"
+  with_tool(() => {
+    expect replay_day(day, arguments) == CommandResult { stdout }
+  })
+}
+
+test "a first token's share of the lease is rounded up" with scenarios {
+  // Worker 2's lasts until 1s exactly, so only worker 1 renews in time.
+  stdout = """
+    3 workers and 1 dispatcher for 1s, replaying day.txt (seed 1)
+
+                                            random   tokens  trading
+    Wait of the jobs that started
+      mean                                 0.001ms  0.001ms  0.001ms
+      median                               0.001ms  0.001ms  0.001ms
+      95th percentile                      0.001ms  0.001ms  0.001ms
+      99th percentile                      0.001ms  0.001ms  0.001ms
+      longest                              0.001ms  0.001ms  0.001ms
+    Idleness, in worker-seconds
+      total                                  2.990    2.990    2.990
+      unused while jobs waited               0.000    0.000    0.000
+      unused share                            0.0%     0.0%     0.0%
+    Jobs, as the dispatchers count them
+      accepted                                   1        1        1
+      waiting                                    0        0        0
+      running                                    0        0        0
+      finished                                   1        1        1
+      in doubt                                   0        0        0
+    Jobs, as the simulator saw them
+      queued while a worker was idle             0        0        0
+      lost in a crash or on the way              0        0        0
+      turned away by a crashed dispatcher        0        0        0
+    Placements
+      with a good token                          0        1        1
+      refused for a void token                   0        0        0
+      blind                                      1        0        0
+    Network
+      tokens issued                              0        5        5
+      tokens lent                                0        0        0
+      tokens lost on the way                     0        0        0
+      messages                                   3        8        8
+
+    """
+  arguments = "--workers 3 --dispatchers 1 --lease 1499999us {instant}"
+  with_tool(() => {
+    expect replay_day("job 100ms 1 10ms\n", arguments) == CommandResult { stdout }
+  })
+}

@@ -872,3 +872,11 @@ test "a worker is down for what happens as it crashes, and up for what happens a
   records = records_of(lone, :random, replay_of("job 1s 1 1s\ncrash {crash}", lone))
   expect records.map(record => record.fate) == [fate]
 }
+
+test "a burst at a round time finds the tokens of an idle cluster" {
+  // That's a whole number of the default 30ms leases.
+  setup = Scenario { duration: 301ms, drain: true }
+  burst = List.filled_by(36, door => "job 300ms {door + 1} 100ms\n").join("").repeat(5)
+  outcome = run(setup, :tokens, replay_of(burst, setup))
+  expect outcome.tally.blind_placements < 5 and outcome.mean_wait() < 2ms
+}
