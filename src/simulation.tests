@@ -880,3 +880,30 @@ test "a burst at a round time finds the tokens of an idle cluster" {
   outcome = run(setup, :tokens, replay_of(burst, setup))
   expect outcome.tally.blind_placements < 5 and outcome.mean_wait() < 2ms
 }
+
+type Crowd = Int where 1 <= it <= 30
+type Micros = Int where 0 <= it <= 999
+
+test "workers that start together never leave more than their share of tokens on the way" (
+  workers: Crowd,
+  latency: Crowd,
+  spare_lease: Micros,
+  restart: Micros?,
+) {
+  lease = 1us * (5 * latency + spare_lease)
+  setup = Scenario { ..still, workers, latency: 1us * latency, lease }
+  start = restart.map(at => 1us * (at + 1)) else 0s
+  crashes = List.filled_by(workers, id => "crash {start - 1us} worker {id + 1} 1us\n").join("")
+  day = replay_of("job 1h 1 1s\n{if restart is none { "" } else { crashes }}", setup)
+  var world = Simulation(setup, :tokens, day)
+
+  trip = network.longest_delay(setup.latency) + 1us
+  world.run_until(start + trip)
+  while world.agenda.pop_before(start + lease * 3) is some((at, event)) {
+    world.apply(at, event)
+    tokens = world.dispatchers.flat_map(node => node.shelf.tokens.values())
+    on_offer = Set.of(tokens.filter(token => token.expires > at).map(token => token.worker))
+    expect workers - on_offer.size <= trip * workers / lease + 1
+    expect tokens.all(token => token.expires <= at + lease)
+  }
+}
