@@ -15,13 +15,14 @@
 9. `--replay`, `--drain`, `--jobs` and `--avoid` change nothing in a run that doesn't use them: not its report, its speed or its memory.
 10. A dispatcher avoids a worker only within `--avoid`'s TIME of one of its jobs there going into doubt.
 11. Avoiding workers never leaves a job unplaced, and a drain still ends.
+12. No token lasts longer than a lease, and an idle worker replaces its token as it expires, for as long as any job could use it.
 
 ## Other rules
 - A worker runs one job at a time, in order of arrival, and leaves each token with a random dispatcher.
-- An idle worker issues a new token when its lease ends, and the old one expires. A token is available if the dispatcher holds it and it hasn't expired.
+- A token is available if the dispatcher holds it and it hasn't expired.
 - A blind job voids its worker's token. The holder finds that out only by being refused.
 - A worker hands back a job that comes with a void token, even if it is idle, and the dispatcher places it again.
-- A dispatcher spends its freshest token first, on the job that it has held longest. Avoided workers' tokens come after all others, unless it avoids every worker.
+- A dispatcher spends its freshest token first, on the job that it has held longest. Of two that expire together, it takes the higher-numbered worker's. Avoided workers' tokens come after all others, unless it avoids every worker.
 - A job that finds no token is held for one round trip while random peers are asked. So is one that finds only avoided workers' tokens, unless every worker is avoided. A refused job starts that over.
 - A peer lends half of its tokens, rounded up, if it has accepted fewer jobs than the borrower within the last mean job time. Any other peer lends nothing, even if it has tokens to spare. Loans aren't repaid.
 - A dispatcher first asks after a job five job times and five round trips after sending it, and then whenever the job's age doubles. Until then, a lost job still counts as waiting or running. Any news settles a doubt.

@@ -60,7 +60,11 @@ fn Scenario.answer_time(self) -> Duration { network.longest_delay(@latency) * 2 
 pub fn Scenario.worker_config(self, policy: Policy) -> worker.Config {
   // A lost token idles its worker for a whole lease, so it's short, but leaves time for a trade.
   lease = @lease else (@job_time / 4 + @latency * 10)
-  worker.Config { dispatchers: @dispatchers, lease: if policy.volunteers { lease } else { none } }
+  worker.Config {
+    workers: @workers,
+    dispatchers: @dispatchers,
+    lease: if policy.volunteers { lease } else { none },
+  }
 }
 
 pub fn Scenario.dispatcher_config(self, policy: Policy) -> dispatcher.Config {

@@ -16,8 +16,8 @@ const chosen = Scenario {
 
 test "workers get the chosen lease, unless placement is random" {
   expect chosen.worker_config(each(:tokens, :trading))
-    == worker.Config { dispatchers: 5, lease: 7s }
-  expect chosen.worker_config(:random) == worker.Config { dispatchers: 5, lease: none }
+    == worker.Config { workers: 8, dispatchers: 5, lease: 7s }
+  expect chosen.worker_config(:random) == worker.Config { workers: 8, dispatchers: 5, lease: none }
 }
 
 test "the default lease is a quarter of the job time, and ten latencies" {

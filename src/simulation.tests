@@ -51,9 +51,10 @@ test "neither a backlog nor lost and doubled tokens put a job in doubt" {
 }
 
 test "with no jobs, each worker issues one token for each lease" {
-  (lease, leases_begun) = each((1s, 10), (3s, 4), (1m, 1))
+  // The workers whose first lease is short enough begin one more.
+  (lease, leases_begun, early_workers) = each((1s, 10, 59), (3s, 4, 19), (1m, 1, 9))
   outcome = run(Scenario { ..calm, load: 0, lease }, :tokens)
-  expect outcome.tally.tokens_issued == 60 * leases_begun
+  expect outcome.tally.tokens_issued == 60 * leases_begun + early_workers
 }
 
 test "a seed repeats its run, and another doesn't" {

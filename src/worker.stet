@@ -3,11 +3,14 @@ import random { Rng }
 import ./protocol { DispatcherId, Job, JobId, Message, Progress, ToWorker }
 import ./token { Issuer, Token, WorkerId }
 
+pub type Lease = Duration where it > 0s
+
 pub data Config {
+  workers: Size,
   dispatchers: Size,
   // An idle worker replaces its token this often, in case it was lost. With none, it never
   // volunteers.
-  lease: Duration?,
+  lease: Lease?,
 }
 
 pub type Event =
@@ -31,13 +34,18 @@ pub type Worker {
   pub readonly queue: Deque<Job> = Deque(),
   queued_ids: Set<JobId> = Set(),
 }
+  claim @id < @config.workers
   // A worker never idles with a job in its queue.
   claim @running is not none or @queue.is_empty()
   // No token can claim a busy worker.
   claim @running is none or not @issuer.is_open
   claim every id in @queued_ids { @queue.items().any(job => job.id == id) }
 
-pub fn Worker.new(id: WorkerId, config: Config, rng: Rng) -> Worker { Worker { id, config, rng } }
+pub fn Worker.new(id: WorkerId, config: Config, rng: Rng) -> Worker {
+  require id < config.workers
+
+  Worker { id, config, rng }
+}
 
 pub spec fn Action.is_offer(self) -> Bool { self is :send(:to_dispatcher(_, :volunteer(_))) }
 
@@ -76,15 +84,23 @@ pub fn Worker.handle(edit self, now: Duration, event: Event) -> List<Action> {
   }
 
   // A token that goes out has just been issued, and is good. It goes to a dispatcher that exists,
-  // and lasts for one lease, at whose end the worker asks to be woken.
+  // and lasts for one lease, or after a boot for the first lease. The worker asks to be woken then.
   claim every action in result {
     if action is :send(:to_dispatcher(holder, :volunteer(token))) {
       @is_claimed_by(token)
         and @issuer.issued == old @issuer.issued + [token.number]
         and holder < @config.dispatchers
-        and (@config.lease is some(lease) and token.expires == now + lease)
+        and (@config.lease is some(lease)
+          and token.expires == now + if event is :boot { @first_lease(lease) } else { lease })
         and token.expires == @renew_at
         and result.has(:wake_at(token.expires))
+    }
+  }
+
+  // No token lasts longer than a lease.
+  claim every action in result {
+    if action is :send(:to_dispatcher(_, :volunteer(token))) {
+      @config.lease is some(lease) and token.expires <= now + lease
     }
   }
 
@@ -173,7 +189,7 @@ pub fn Worker.handle(edit self, now: Duration, event: Event) -> List<Action> {
       @queue.clear()
       @queued_ids.clear()
       @running = none
-      @volunteer(now)
+      @volunteer(now, is_first: true)
     }
   }
 }
@@ -201,14 +217,26 @@ fn Worker.finish(edit self, now: Duration, id: JobId) -> List<Action> {
   actions
 }
 
-fn Worker.volunteer(edit self, now: Duration) -> List<Action> {
+fn Worker.volunteer(edit self, now: Duration, is_first: Bool = false) -> List<Action> {
   require @running is none
 
   lease = @config.lease else return []
-  @renew_at = now + lease
+  @renew_at = now + if is_first { @first_lease(lease) } else { lease }
   token = Token { worker: @id, number: @issuer.issue(), expires: @renew_at }
   holder = @rng.below(@config.dispatchers)
   [:send(:to_dispatcher(holder, :volunteer(token))), :wake_at(@renew_at)]
+}
+
+// How long its first token after a boot lasts. Workers that start together would otherwise renew
+// together, and leave the dispatchers without tokens for a moment in every lease.
+pub fn Worker.first_lease(self, lease: Lease) -> Duration {
+  // For worker K of N, that's K/N of the lease, rounded up to a microsecond.
+  claim (result.micros() - 1) * @config.workers
+    < lease.micros() * (@id + 1)
+    <= result.micros() * @config.workers
+  claim 0s < result <= lease
+
+  1us * (lease.micros().mul_div(@id + 1, @config.workers, :ceiling) else never)
 }
 
 fn Worker.answer(self, id: JobId, asker: DispatcherId) -> List<Action> {

@@ -1,7 +1,8 @@
 import ./samples { job }
 
-fn new_worker(lease: Duration? = 10s) -> Worker {
-  Worker(7, Config { dispatchers: 3, lease }, random.new(1))
+// It's the last of the workers, so even its first token lasts a whole lease.
+fn new_worker(lease: Lease? = 10s) -> Worker {
+  Worker(7, Config { workers: 8, dispatchers: 3, lease }, random.new(1))
 }
 
 fn tokens_in(actions: [Action]) -> List<Token> {
@@ -61,6 +62,22 @@ test "an idle worker replaces its token when the lease ends" {
   expect worker.assign(1, only_token(booted)) == refusal(1)
   expect worker.assign(1, newer).has(:run(job(1)))
   expect worker.handle(20s, :wake).is_empty()
+}
+
+test "only the first token after each boot is cut short" {
+  var worker = Worker(1, Config { workers: 5, dispatchers: 3, lease: 10s }, random.new(1))
+  expect only_token(worker.handle(0s, :boot)).expires == 4s
+  expect worker.handle(4s - 1us, :wake).is_empty()
+  expect only_token(worker.handle(4s, :wake)).expires == 14s
+  expect only_token(worker.handle(5s, :boot)).expires == 9s
+  _ = worker.assign(1, none)
+  expect only_token(worker.handle(6s, :done(1))).expires == 16s
+}
+
+test "a first lease is exact, however short or long the lease is" {
+  worker = Worker(99, Config { workers: 1000, dispatchers: 1, lease: none }, random.new(1))
+  (lease, first) = each((5us, 1us), (10us, 1us), (11us, 2us), (300_000_000h, 30_000_000h))
+  expect worker.first_lease(lease) == first
 }
 
 test "a token is as likely to go to one dispatcher as to another" {

@@ -40,7 +40,7 @@ simulate --workers 1 --load 100000 --duration 5s
 
 # README.md gives these losses.
 simulate --downtime 30s --avoid 10s
-test "$(row "lost in a crash or on the way" | awk '{ print $1, $2 }')" = "1299 627"
+test "$(row "lost in a crash or on the way" | awk '{ print $1, $2 }')" = "1299 621"
 
 # Most of a large cluster comes to be avoided, and the drain still ends.
 simulate --workers 20000 --dispatchers 1 --dispatcher-restarts 0 --duration 1s --job-loss 30 \

@@ -9,6 +9,11 @@ shown "# A burst" > day.txt
 shown "job,dispatcher" > expected
 "$PROGRAM" --replay day.txt --workers 3 --dispatchers 2 --jobs trading | diff expected -
 
+# A burst at a round time, after a quiet minute, finds tokens.
+awk 'BEGIN { for (i = 0; i < 180; i++) printf "job 60s %d 100ms\n", i / 5 + 1 }' > burst.txt
+"$PROGRAM" --replay burst.txt --jobs tokens > list
+test "$(grep -c ,token, list)" = 180
+
 # The jobs are out of order, since each line's time is a large step on from the last, modulo 240s.
 awk 'BEGIN {
   for (i = 0; i < 1000000; i++)
