@@ -570,3 +570,33 @@ test "a first token's share of the lease is rounded up" with scenarios {
     expect replay_day("job 100ms 1 10ms\n", arguments) == CommandResult { stdout }
   })
 }
+
+test "a drain waits out a long job and a long outage" with scenarios {
+  day = "job 100ms 1 100ms\njob 110ms 1 48h\ncrash 150ms dispatcher 1 24h\n"
+  stdout = """
+    job,dispatcher,arrival_us,work_us,wait_us,worker,placement,fate,counted
+    1,1,100000,100000,1,166,token,finished,in doubt
+    2,1,110000,172800000000,1,333,token,finished,finished
+
+    """
+  arguments = "--jobs tokens --workers 500 --dispatchers 1 --job-time 100ms --lease 30ms {instant}"
+  with_tool(() => {
+    expect replay_day(day, arguments) == CommandResult { stdout }
+  })
+}
+
+test "a drain waits out a long outage of a dispatcher that's holding a job" with scenarios {
+  day = "job 100ms 1 10ms\ncrash 100001us dispatcher 1 1000h\n"
+  stdout = "{header}1,1,100000,10000,3600000000002,1,blind,finished,finished\n"
+  arguments = "--jobs trading --workers 1 --dispatchers 2 --lease 1ms --latency 1us "
+    + "--token-duplicates 0 --job-loss 0 --token-loss 100"
+  with_tool(() => {
+    expect replay_day(day, arguments) == CommandResult { stdout }
+  })
+}
+
+test "with idle workers too, a drain that would outlast the clock is an error" with scenarios {
+  day = "job 0s 1 20000y\n".repeat(4) + "crash 0s worker 1 500ms\n"
+  arguments = "--jobs {each("tokens", "trading")} --workers 2 --job-time 100ms"
+  with_tool(() => { expect_error(replay_day(day, arguments), 2, "drain") })
+}
