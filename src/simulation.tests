@@ -908,3 +908,36 @@ test "workers that start together never leave more than their share of tokens on
     expect tokens.all(token => token.expires <= at + lease)
   }
 }
+
+type Delay = long_job | long_outage | long_outage_with_held_job
+
+fn Delay.lines(self, length: Duration) -> Text {
+  match self {
+    :long_job => "job 1900ms 1 {length}"
+    :long_outage => "job 1900ms 1 1s\ncrash 1999ms dispatcher 1 {length}"
+    :long_outage_with_held_job =>
+      "job 1900ms 1 1s\n".repeat(6) + "crash 1900001us dispatcher 1 {length}"
+  }
+}
+
+test "a drain's work depends on its jobs, and not on how long it waits" (
+  storm: Storm,
+  entries: List<Entry>,
+  delay: Delay,
+) {
+  setup = storm.scenario()
+  lines = entries.map(entry => "{entry.line(setup)}\n").join("")
+  for length in [1m, 24h * 365, 24h * 365 * 10_000] {
+    var world = Simulation(setup, storm.policy, replay_of(lines + delay.lines(length), setup))
+    world.run_until(setup.duration)
+    before = copy world.tally
+    world.drain()
+
+    // A worker may have a few tokens for each try at placing a job, and one after each job that it
+    // runs. A job is asked after whenever its age doubles, which the clock allows 60 times.
+    tries = world.counts().accepted + world.tally.refusals
+    tokens = world.tally.tokens_issued - before.tokens_issued
+    expect tokens <= 4 * setup.workers * (1 + world.tally.refusals - before.refusals) + tries
+    expect world.tally.messages - before.messages <= tokens + 150 * tries
+  }
+}
