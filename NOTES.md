@@ -16,6 +16,7 @@
 10. A dispatcher avoids a worker only within `--avoid`'s TIME of one of its jobs there going into doubt.
 11. Avoiding workers never leaves a job unplaced, and a drain still ends.
 12. No token lasts longer than a lease, and an idle worker replaces its token as it expires, for as long as any job could use it.
+13. A drain's running time doesn't grow with the tokens that no job could use.
 
 ## Other rules
 - A worker runs one job at a time, in order of arrival, and leaves each token with a random dispatcher.
@@ -35,6 +36,7 @@
 - Drawn arrivals are Poisson, and their job times are exponential. Both are rounded to the microsecond, so `--job-time 1us` brings 4% less work than `--load` asks for. From 5us up, the gap is under 0.2%.
 - A run starts with every worker idle, with no warm-up, and stops at `--duration` unless it drains. Waits cover only the jobs that have started by its end.
 - A drain ends at the first event that leaves every accepted job really finished or lost, and counted as finished or in doubt. It doesn't wait for news that's on its way, or for a node that no such job needs.
+- In a drain, idle workers stop renewing their tokens just after the last moment that a job could use one. That changes only how chance falls after `--duration`.
 - A drain that would outlast the clock, which stops at about 36,000 years, prints only an error and exits 2.
 - In a replay, crashes come first within their microsecond, and then recoveries. So a job that would finish just as its worker crashes is lost, and a worker that crashes at 0s first boots when it comes back.
 - A replay's times can't be negative or finer than a microsecond, and an outage's LENGTH can't be zero. A comment needs a line of its own.

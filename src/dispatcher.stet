@@ -193,6 +193,11 @@ pub fn Dispatcher.handle(edit self, now: Duration, event: Event) -> List<Action>
     event is not :boot and ((old @shelf.tokens).get(worker) == token or event.brings(token))
   }
 
+  // So a job that's past its deadline when the dispatcher comes back goes blindly.
+  claim if event is :boot {
+    every action in result { action.spent() is none }
+  }
+
   // Expired tokens don't pile up: one is here only if this event brought it.
   claim every _, token in @shelf.tokens { token.expires > now or event.brings(token) }
 

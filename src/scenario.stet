@@ -55,7 +55,7 @@ pub Scenario is cli.Cli {
 }
 
 // Longer than any question and its answer can take.
-fn Scenario.answer_time(self) -> Duration { network.longest_delay(@latency) * 2 + 1us }
+pub fn Scenario.answer_time(self) -> Duration { network.longest_delay(@latency) * 2 + 1us }
 
 pub fn Scenario.worker_config(self, policy: Policy) -> worker.Config {
   // A lost token idles its worker for a whole lease, so it's short, but leaves time for a trade.

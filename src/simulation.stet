@@ -76,6 +76,11 @@ type Simulation {
   meter: Meter = Meter(),
   tally: Tally = Tally {},
   journal: Journal?,
+  // A job that arrives or is refused is sent within its dispatcher's patience, and a round trip
+  // later it has been refused again or never will be. One that a crash holds up for longer goes
+  // blindly, since its dispatcher comes back with no tokens.
+  longest_try: Duration,
+  tokens_wanted_until: Duration,  // the end of the last try that can have begun
 }
 
 // With a replay, its jobs and crashes take the place of those that the scenario would draw.
@@ -123,6 +128,7 @@ fn Simulation.new(setup: Scenario, policy: Policy, day: Replay? = none) -> Simul
   traffic_rng = fork(edit seeds)
   worker_config = setup.worker_config(policy)
   config = setup.dispatcher_config(policy)
+  longest_try = config.patience + setup.answer_time()
   var world = Simulation {
     traffic: match day {
       some(log) => :replayed(Deque.of(log.jobs))
@@ -132,6 +138,8 @@ fn Simulation.new(setup: Scenario, policy: Policy, day: Replay? = none) -> Simul
     workers: List.filled_by(setup.workers, id => Worker(id, worker_config, fork(edit seeds))),
     dispatchers: List.filled_by(setup.dispatchers, id => Dispatcher(id, config, fork(edit seeds))),
     journal: if setup.jobs == policy { Journal() } else { none },
+    longest_try,
+    tokens_wanted_until: setup.duration + longest_try,
   }
 
   world.meter.idle_workers = setup.workers
@@ -194,9 +202,18 @@ fn Simulation.drain(edit self) {
   }
 }
 
+// Idle workers stop renewing their tokens once no job could use one, so waiting costs next to
+// nothing.
 fn Simulation.drain_one_event(edit self) {
   (at, event) = @agenda.pop_before(eternity) else fail OutOfTime {}
-  if event is not :arrival(_) { @apply(at, event) }
+  match event {
+    :arrival(_) => return
+    :worker_timer(_, :wake) if at > @tokens_wanted_until => return
+    :delivery(:to_dispatcher(_, :refuse(_))) => @tokens_wanted_until = at + @longest_try
+    else => {}
+  }
+
+  @apply(at, event)
 }
 
 // With the drain as a second caller, this would be left out of line, which slows every run.

@@ -1,4 +1,5 @@
 import ./journal { Fate, Record }
+import ./network { longest_delay }
 import ./protocol { JobId }
 import ./samples { token_of }
 import ./token { Token }
@@ -456,12 +457,26 @@ data Model {
   last_told: Map<DispatcherId, Duration> = Map(),
   passed_over: Int = 0,   // jobs that took a token when an avoided worker's was fresher
   last_resorts: Int = 0,  // jobs that took an avoided worker's token
+  last_try: Duration,     // the end of the run, or the latest refusal after that
+  spare_network: Network,
 }
 
 fn Model.after_run(setup: Scenario, policy: Policy, day: Replay? = none) -> Model {
   Simulation { traffic, network, workers, dispatchers, agenda, .. } = Simulation(setup, policy, day)
   var first_events = copy agenda
-  var model = Model { traffic, network, workers, dispatchers, pending: [], avoid: setup.avoid }
+  var model = Model {
+    traffic,
+    network,
+    workers,
+    dispatchers,
+    pending: [],
+    avoid: setup.avoid,
+    last_try: setup.duration,
+    spare_network: network,
+  }
+
+  round_trip = longest_delay(setup.latency) * 2 + 1us
+  try_time = setup.dispatcher_config(policy).patience + round_trip
   while first_events.pop_before(24h) is some(next) { model.pending.push(next) }
   while model.pending.find_min_by(next => next.0) is some(index) {
     (at, event) = model.pending.remove(index)
@@ -470,8 +485,18 @@ fn Model.after_run(setup: Scenario, policy: Policy, day: Replay? = none) -> Mode
       if event is :arrival(_) | :crash(_) { continue }
     }
 
+    // Idle workers here renew their tokens to the very end. Where the real ones don't, the token
+    // goes by the spare network, so as not to change how chance falls for the other messages. The
+    // figures then differ if such a token makes any difference to a job.
+    if event is :delivery(:to_dispatcher(_, :refuse(_))) {
+      model.last_try = max(model.last_try, at)
+    }
+
+    is_spare = event is :worker_timer(_, :wake) and at > model.last_try + try_time
     model.now = at
+    if is_spare { swap(edit model.network, edit model.spare_network) }
     model.apply(event)
+    if is_spare { swap(edit model.network, edit model.spare_network) }
     if at < setup.duration {
       model.sent_in_time = model.sent.size
       model.undelivered_in_time = model.undelivered.size
@@ -940,4 +965,59 @@ test "a drain's work depends on its jobs, and not on how long it waits" (
     expect tokens <= 4 * setup.workers * (1 + world.tally.refusals - before.refusals) + tries
     expect world.tally.messages - before.messages <= tokens + 150 * tries
   }
+}
+
+fn Simulation.has_use_for_tokens(self) -> Bool {
+  @dispatchers.any(node => node.held.any(held => held.until >= @now))
+    or @agenda.items().any(event => match event {
+      :delivery(:to_worker(_, :assign(_, some(_))) | :to_dispatcher(_, :refuse(_))) => true
+      else => false
+    })
+}
+
+fn Simulation.renewing_workers(self) -> Set<Int> {
+  var agenda = copy @agenda, workers = Set<Int>()
+  while agenda.pop_before(eternity) is some((_, event)) {
+    if event is :worker_timer(id, :wake) { workers.add(id) }
+  }
+
+  workers
+}
+
+test "a drain's idle workers renew their tokens for as long as a job could use one" {
+  // The shortest lease, doubled tokens and a last-moment burst make for refusal after refusal.
+  policy = each(Policy.tokens, :trading)
+  crash = each("", "crash 99us dispatcher 1 3us", "crash 99us dispatcher 1 9us")
+  var longest_use = 0s
+  for seed in 0..100 {
+    setup = Scenario {
+      ..calm,
+      seed,
+      workers: 5,
+      dispatchers: 3,
+      duration: 100us,
+      job_time: 20us,
+      latency: 2us,
+      lease: 10us,
+      token_duplicates: 100,
+      drain: true,
+      jobs: policy,
+    }
+
+    day = replay_of("job 98us 1 30us\njob 98us 2 1us\njob 99us 3 1us\n".repeat(2) + crash, setup)
+    var world = Simulation(setup, policy, day)
+    world.run_until(setup.duration)
+    while world.meter.live_jobs > 0 {
+      world.drain_one_event()
+      if not world.has_use_for_tokens() { continue }
+      longest_use = max(longest_use, world.now - setup.duration)
+      idle = world.live_workers().filter(id => world.workers[id].running is none)
+      expect world.renewing_workers().has_all(Set.of(idle))
+    }
+
+    Model.after_run(setup, policy, day).expect_to_match(run(setup, policy, day))
+  }
+
+  // That's longer than any one try.
+  expect longest_use > if policy == :trading { 14us } else { 7us }
 }

@@ -47,6 +47,11 @@ simulate --workers 20000 --dispatchers 1 --dispatcher-restarts 0 --duration 1s -
   --avoid 1h --drain
 test "$({ row waiting; row running; } | tr -d ' \n')" = 000000
 
+# A drain waits out a year's downtime.
+timeout 60 "$PROGRAM" --downtime 1y --drain > report
+check_jobs_add_up
+test "$({ row waiting; row running; } | tr -d ' \n')" = 000000
+
 # A report that can't be written is an error.
 code=0
 "$PROGRAM" --duration 1ms > /dev/full || code=$?
