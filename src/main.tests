@@ -600,3 +600,11 @@ test "with idle workers too, a drain that would outlast the clock is an error" w
   arguments = "--jobs {each("tokens", "trading")} --workers 2 --job-time 100ms"
   with_tool(() => { expect_error(replay_day(day, arguments), 2, "drain") })
 }
+
+test "that error doesn't wait for --duration if a job's dispatcher is down for good"
+    with scenarios {
+  // The last line puts the default --duration 19,999 years away.
+  day = "job 0s 1 100ms\ncrash 50ms dispatcher 1 20000y\ncrash 19999y dispatcher 1 20000y\n"
+  arguments = each("--jobs tokens", "--jobs trading", "--jobs random", "")
+  with_tool(() => { expect_error(replay_day(day, arguments), 2, "drain") })
+}
