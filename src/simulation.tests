@@ -1021,3 +1021,40 @@ test "a drain's idle workers renew their tokens for as long as a job could use o
   // That's longer than any one try.
   expect longest_use > if policy == :trading { 14us } else { 7us }
 }
+
+// The clock stops during the fourth of these.
+const age = 24h * 365 * 10_000
+
+type Door = Int where 1 <= it <= 2
+type Age = Int where 0 <= it <= 3
+type Ages = Int where 1 <= it <= 3
+data LongOutage { door: Door, start: Age, length: Ages }
+
+test "a replay runs out of time, and at once, just if a job's dispatcher never comes back" (
+  length: Ages,
+  others: List<LongOutage>,
+  policy: Policy,
+) {
+  outages = [LongOutage { door: 1, start: 0, length }] + others
+  crashes = outages
+    .map(outage => {
+      "crash {50ms + age * outage.start} dispatcher {outage.door} {age * outage.length}\n"
+    })
+    .join("")
+
+  day = replay_of("{crashes}job 0s 1 100ms", calm)
+  setup = Scenario { ..calm, duration: day.duration(), drain: true }
+  is_never_back = [0, 1, 2, 3].all(now => {
+    outages.any(outage => outage.door == 1 and outage.start <= now < outage.start + outage.length)
+  })
+
+  if is_never_back {
+    expect run(setup, policy, day) fails OutOfTime {}
+  } else {
+    // Only random placement can get through that much quiet time.
+    expect run(setup, :random, day).jobs.in_doubt == 1
+  }
+
+  // Nothing waits for a dispatcher whose job finished before it crashed.
+  expect run(setup, :random, replay_of("{crashes}job 0s 1 1ms", calm)).jobs.finished == 1
+}
