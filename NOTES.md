@@ -37,7 +37,7 @@
 - A run starts with every worker idle, with no warm-up, and stops at `--duration` unless it drains. Waits cover only the jobs that have started by its end.
 - A drain ends at the first event that leaves every accepted job really finished or lost, and counted as finished or in doubt. It doesn't wait for news that's on its way, or for a node that no such job needs.
 - In a drain, idle workers stop renewing their tokens just after the last moment that a job could use one. That changes only how chance falls after `--duration`.
-- A drain that would outlast the clock, which stops at about 36,000 years, prints only an error and exits 2.
+- A drain that would outlast the clock, which stops at about 36,000 years, prints only an error and exits 2. That comes as soon as a replay's dispatcher goes down for good with a job waiting or running. In any other case, the time before `--duration` is simulated first.
 - In a replay, crashes come first within their microsecond, and then recoveries. So a job that would finish just as its worker crashes is lost, and a worker that crashes at 0s first boots when it comes back.
 - A replay's times can't be negative or finer than a microsecond, and an outage's LENGTH can't be zero. A comment needs a line of its own.
 - A line at or after `--duration` is still checked, and still counts toward the default `--job-time`. A crash line counts toward the default `--duration`.

@@ -606,5 +606,10 @@ test "that error doesn't wait for --duration if a job's dispatcher is down for g
   // The last line puts the default --duration 19,999 years away.
   day = "job 0s 1 100ms\ncrash 50ms dispatcher 1 20000y\ncrash 19999y dispatcher 1 20000y\n"
   arguments = each("--jobs tokens", "--jobs trading", "--jobs random", "")
-  with_tool(() => { expect_error(replay_day(day, arguments), 2, "drain") })
+  with_tool(() => {
+    expect_error(replay_day(day, arguments), 2, "drain")
+
+    // If that line is cut off, the dispatcher does come back.
+    expect replay_day(day, "{arguments} --duration 1s").exit_code == 0
+  })
 }

@@ -1,7 +1,7 @@
 // A log of jobs and crashes, to be simulated in place of drawn ones.
 import cli
 import time
-import ./protocol { Job, Node }
+import ./protocol { DispatcherId, Job, Node }
 import ./traffic { eternity }
 
 pub data Outage { node: Node, start: Duration, length: Duration }
@@ -91,6 +91,20 @@ pub fn Replay.duration(self) -> Duration {
   for job in @jobs { latest = max(latest, job.arrival) }
   for outage in @outages { latest = max(latest, outage.start) }
   latest.round_down(1s) + 1s
+}
+
+// When each dispatcher goes down until the clock stops, if it does, in order of time. Only outages
+// that start before `end` count.
+pub fn Replay.last_crashes(self, end: Duration) -> List<(Duration, DispatcherId)> {
+  var down_from = Map<DispatcherId, Duration>()
+  for outage in reverse @outages.sorted_by(outage => outage.start) {
+    :dispatcher(id) = outage.node else continue
+    if outage.start < end and outage.start + outage.length >= (down_from.get(id) else eternity) {
+      down_from[id] = outage.start
+    }
+  }
+
+  down_from.map((id, at) => (at, id)).sorted()
 }
 
 const blanks = ascii_set(" \t")

@@ -90,6 +90,15 @@ pub fn run(setup: Scenario, policy: Policy, day: Replay? = none) -> Outcome {
   claim if succeeds and setup.drain { result.jobs.waiting == 0 and result.jobs.running == 0 }
 
   var world = Simulation(setup, policy, day)
+  if setup.drain and day is some(log) {
+    // A dispatcher that never comes back can't settle its jobs. That's known as it crashes, which
+    // may be thousands of years before the drain would begin.
+    for (at, door) in log.last_crashes(setup.duration) {
+      world.run_until(at)
+      if not world.dispatchers[door].ledger.counts().are_settled() { fail OutOfTime {} }
+    }
+  }
+
   world.run_until(setup.duration)
   world.meter.advance(setup.duration)
 
