@@ -613,3 +613,28 @@ test "that error doesn't wait for --duration if a job's dispatcher is down for g
     expect replay_day(day, "{arguments} --duration 1s").exit_code == 0
   })
 }
+
+test "a replay with Unix times is refused, by its earliest job's line" with scenarios {
+  day = "crash 0s worker 1 1s\njob 1700000000s 1 100ms\njob 31536000s 2 100ms\n"
+  arguments = each("--jobs random", "--duration 1s", "")
+  with_tool(() => {
+    ended = replay_day(day, arguments)
+    expect_error(ended, 2, "line 3")
+    expect_error(ended, 2, "times count from the start of the run")
+    expect_error(replay_day("{day}job 1s 1\n", arguments), 2, "line 4")
+  })
+}
+
+test "one job within 365 days is enough" with scenarios {
+  day = "job 1700000000s 1 100ms\njob 31535999s 1 100ms\n"
+  stdout = """
+    job,dispatcher,arrival_us,work_us,wait_us,worker,placement,fate,counted
+    2,1,31535999000000,100000,1,1,blind,finished,finished
+    1,1,1700000000000000,100000,1,1,blind,finished,finished
+
+    """
+  arguments = "--jobs random --workers 1 --dispatchers 1 {instant}"
+  with_tool(() => {
+    expect replay_day(day, arguments) == CommandResult { stdout }
+  })
+}
