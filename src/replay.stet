@@ -46,6 +46,9 @@ pub fn parse(contents: [u8], cluster: Cluster) -> Replay {
     }
   }
 
+  // Nor can it keep a run waiting 365 days for its first job.
+  claim if succeeds { result.jobs.any(job => job.arrival < 24h * 365) }
+
   var jobs = List<Job>(), outages = List<Outage>(), index = 0
   for line in (contents.strip_prefix("\u{feff}") else contents).split('\n') {
     invariant every outage in outages {
