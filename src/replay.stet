@@ -19,9 +19,13 @@ pub table Problem | message: LogLine {
   empty_outage    | "an outage must be longer than zero"
   no_such_worker  | "expected a worker from 1 to --workers"
   no_such_door    | "expected a dispatcher from 1 to --dispatchers"
+  late_start      | "the first job must be within 365 days, as times count from the start of the run"
 }
 
 pub type Invalid = bad_line(number: Int, problem: Problem) | no_jobs
+
+// A log that starts this late most likely has Unix times.
+const too_late_to_start = 24h * 365
 
 type Line = job(Job) | crash(Outage) | skipped
 
@@ -70,6 +74,7 @@ pub fn parse(contents: [u8], cluster: Cluster) -> Replay {
 
   if jobs.is_empty() { fail Invalid.no_jobs }
   jobs.sort_by_int(job => job.arrival.micros())
+  if jobs[0].arrival >= too_late_to_start { fail Invalid.bad_line(jobs[0].id + 1, :late_start) }
   outages.sort_by(outage => match outage.node {
     :worker(id) => (0, id)
     :dispatcher(id) => (1, id)

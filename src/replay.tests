@@ -54,6 +54,20 @@ test "the first bad line is named, counting every line" {
 expect parse(concat(["job 1s 1 1", [0xff], "s"]), cluster) fails :bad_line(1, :bad_time)
 expect read(each("", "# job 1s 1 1s\n", "crash 1s worker 1 1s\n")) fails :no_jobs
 
+test "a replay is refused just if its earliest job is at 365 days or later" {
+  times = ["31535999999999us", "365d", "8760h", "1700000000s"]
+  (first, second, third) = (each(0..4), each(0..4), each(0..4))
+  day = "crash 0s worker 1 1s\njob {times[first]} 1 1s\n\njob {times[second]} 2 1s\n"
+    + "job {times[third]} 1 1s"
+
+  // The middle two times are the same, and a tie goes to the first line.
+  ranks = [first, second, third].map(choice => [0, 1, 1, 2][choice])
+  earliest = ranks.min() else panic("there are three")
+  line = if ranks[0] == earliest { 2 } else if ranks[1] == earliest { 4 } else { 5 }
+  expect rejection(day) == if earliest == 0 { none } else { :bad_line(line, :late_start) }
+  expect rejection("{day}\nnonsense") == :bad_line(6, :malformed)
+}
+
 test "a time is read just as an option's is" {
   whole = each("", "0", "12", "-1", "+1", "1h2", "999999999999")
   fraction = each("", ".", ".0", ".5", ".125", ".0625", ".000001", ".0000001", ".1000000", ".1.2")
