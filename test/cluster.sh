@@ -34,6 +34,14 @@ sed -n '/^    500 workers/,/^    .*turned away/s/^\(    \)\{0,1\}//p' "$(dirname
 test -s shown
 head -n "$(wc -l < shown)" report | diff shown -
 
+# README.md says how far a longer lease moves the mean waits of tokens and trading.
+means() { row mean | awk '{ printf "%.0fms %.0fms", $2, $3 }'; }
+set -- $(means)
+simulate --lease 1s
+set -- "$@" $(means)
+tr '\n' ' ' < "$(dirname "$0")/../README.md" |
+  grep -F "\`trading\`'s mean wait from $2 to $4, and \`tokens\`' from $1 to $3" > /dev/null
+
 # Full shelves, and then one long queue.
 simulate --workers 50000 --dispatchers 2 --duration 50ms
 simulate --workers 1 --load 100000 --duration 5s
