@@ -638,3 +638,20 @@ test "one job within 365 days is enough" with scenarios {
     expect replay_day(day, arguments) == CommandResult { stdout }
   })
 }
+
+test "with --avoid, a lease under six latencies is refused" with scenarios {
+  day = """
+    crash 0s worker 1 105ms
+    job 100ms 1 1ms
+    crash 100500us worker 2 2s
+    job 110ms 2 6s
+    job 5500001us 1 1ms
+    """
+  arguments = "--avoid 10s --workers 2 --dispatchers 2 --job-time 1s --lease 5us {instant}"
+  with_tool(() => {
+    expect_error(run_command("--duration 1ms --avoid 1s --lease 2999us"), 2, "--lease")
+    expect_error(replay_day(day, arguments), 2, "--lease")
+    expect run_command("--duration 1ms --avoid 1s --lease 3ms").exit_code == 0
+    expect run_command("--duration 1ms --lease 2500us").exit_code == 0
+  })
+}
