@@ -44,5 +44,5 @@
 - A job that waited in a worker's queue is listed as `blind`, even if an earlier try with a token was refused.
 - A refused job counts as one more placement each time that it's sent again.
 - Tokens are counted one by one, each time that they're lent or lost. One that reaches a dispatcher that is down is "lost on the way", and so is each copy of a duplicate.
-- `--lease` must be at least five times `--latency`, so that a borrowed token can get back to its worker in time.
+- `--lease` must be at least five times `--latency`, so that a borrowed token can get back to its worker in time. With `--avoid` it must be at least six times, since a job is first held for a round trip.
 - The exit code is 2 for a bad option or a bad replay, 1 if the replay can't be read or the output can't be written, and 102 if the scenario doesn't fit in memory.

@@ -43,7 +43,11 @@ pub data Scenario {
   drain: Bool = false,   // go on past --duration, until no job is waiting or running
   jobs: Policy? = none,  // list this policy's jobs as CSV, in place of the report
 }
-  where (lease else latency * 5) >= latency * 5,
+  // A job is held for a round trip before it takes an avoided worker's token. If that try lasted a
+  // whole lease, each one could reach the worker just as the token was replaced.
+  where avoid is none or not (lease is some(length) and length / 6 < latency),
+    "with --avoid, --lease must be at least 6 times --latency, or jobs are refused over and over",
+    (lease else latency * 5) >= latency * 5,
     "--lease must be at least 5 times --latency, or tokens are void before they can be used"
 
 pub Scenario is cli.Cli {

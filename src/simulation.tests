@@ -218,6 +218,7 @@ data Storm {
 fn Storm.scenario(self) -> Scenario {
   percents = [0.0, 2.0, 10.0, 40.0, 100.0]
   latency = [1ms, 1us, 10ms, 40ms, 150ms][@latency]
+  shortest_lease = latency * if @avoid is none { 5 } else { 6 }
   Scenario {
     seed: @seed,
     workers: 1 + @workers,
@@ -232,7 +233,7 @@ fn Storm.scenario(self) -> Scenario {
     dispatcher_restarts: 3 * @dispatcher_restarts,
     downtime: [1us, 2ms, 50ms, 300ms, 3s][@downtime],
     peers: [3, 0, 1, 2, 99][@peers],
-    lease: if @lease == 0 { none } else { latency * 5 + [20ms, 100ms, 1s, 1h][@lease - 1] },
+    lease: if @lease == 0 { none } else { shortest_lease + [20ms, 100ms, 1s, 1h][@lease - 1] },
     avoid: @avoid.map(choice => [300ms, 1us, 20ms, 1s, 1h][choice]),
   }
 }
