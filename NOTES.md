@@ -1,12 +1,12 @@
 # Notes
 
 ## Open questions
-- **Should `--avoid` outrank rule 3?** They clash when a job can't be held any longer, and the only available tokens are avoided workers'. The ticket asks for a blind pick among the other workers, but SPEC.md says that an available token is used first, and the ticket doesn't name that rule. So the rule stands: the job takes the freshest of those tokens, and goes to a worker that's being avoided. With a long `--lease`, that worker may still be dead.
+None.
 
 ## Rules that must always hold
 1. A token claims its worker at most once.
 2. A newer token voids all earlier ones, even across a restart.
-3. A dispatcher uses an available token before placing a job blindly, even an avoided worker's.
+3. A dispatcher uses an available token before placing a job blindly, even an avoided worker's. This outranks `--avoid`, though that worker may still be dead.
 4. Every accepted job is counted as waiting, running, finished or in doubt.
 5. A job that claims a worker starts at once, and no worker idles with a job in its own queue.
 6. No job runs twice.
@@ -26,6 +26,7 @@
 - A dispatcher spends its freshest token first, on the job that it has held longest. Of two that expire together, it takes the higher-numbered worker's. Avoided workers' tokens come after all others, unless it avoids every worker.
 - A job that finds no token is held for one round trip while random peers are asked. So is one that finds only avoided workers' tokens, unless every worker is avoided. A refused job starts that over.
 - A peer lends half of its tokens, rounded up, if it has accepted fewer jobs than the borrower within the last mean job time. Any other peer lends nothing, even if it has tokens to spare. Loans aren't repaid.
+- A dispatcher that restarts forgets its recent traffic, and so counts as quiet.
 - A dispatcher first asks after a job five job times and five round trips after sending it, and then whenever the job's age doubles. Until then, a lost job still counts as waiting or running. Any news settles a doubt.
 - Doubt is the dispatcher's, which counts its jobs by what it has heard. A job in doubt is never tried again, since it might then run twice.
 - A job whose doubt was settled can go into doubt again, and then starts `--avoid`'s TIME again. One that was in doubt before a restart, and stays so, doesn't.
