@@ -19,7 +19,7 @@ pub table Problem | message: LogLine {
   empty_outage    | "an outage must be longer than zero"
   no_such_worker  | "expected a worker from 1 to --workers"
   no_such_door    | "expected a dispatcher from 1 to --dispatchers"
-  late_start      | "the first job must be within 365 days, as times count from the start of the run"
+  late_start      | "the earliest job must be under 365 days: times count from the start of the run"
 }
 
 pub type Invalid = bad_line(number: Int, problem: Problem) | no_jobs
