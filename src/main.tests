@@ -38,6 +38,113 @@ test "each option sets its own part of the scenario" with scenarios {
   with_tool(() => { expect run_command(arguments) == CommandResult { stdout } })
 }
 
+test "with no jobs, the report has no waits, and the workers only renew their tokens"
+    with scenarios {
+  stdout = """
+    4 workers and 2 dispatchers for 2s, at 0% load with skew 1 (seed 1)
+
+                                           random  tokens  trading
+    Wait of the jobs that started
+      mean                                      -       -        -
+      median                                    -       -        -
+      95th percentile                           -       -        -
+      99th percentile                           -       -        -
+      longest                                   -       -        -
+    Idleness, in worker-seconds
+      total                                 8.000   8.000    8.000
+      unused while jobs waited              0.000   0.000    0.000
+      unused share                           0.0%    0.0%     0.0%
+    Jobs, as the dispatchers count them
+      accepted                                  0       0        0
+      waiting                                   0       0        0
+      running                                   0       0        0
+      finished                                  0       0        0
+      in doubt                                  0       0        0
+    Jobs, as the simulator saw them
+      queued while a worker was idle            0       0        0
+      lost in a crash or on the way             0       0        0
+      turned away by a crashed dispatcher       0       0        0
+    Placements
+      with a good token                         0       0        0
+      refused for a void token                  0       0        0
+      blind                                     0       0        0
+    Network
+      tokens issued                             0      11       11
+      tokens lent                               0       0        0
+      tokens lost on the way                    0       0        0
+      messages                                  0      11       11
+
+    """
+  arguments = "--load 0 --workers 4 --dispatchers 2 --duration 2s --lease 1s --worker-restarts 0 "
+    + "--dispatcher-restarts 0 {instant}"
+  with_tool(() => { expect run_command(arguments) == CommandResult { stdout } })
+}
+
+test "a seed keeps its report, with every kind of fault" with scenarios {
+  stdout = """
+    24 workers and 4 dispatchers for 5s, at 85% load with skew 1.5 (seed 7)
+
+                                                random       tokens    trading
+    Wait of the jobs that started
+      mean                                   259.436ms     76.288ms   35.009ms
+      median                                 137.429ms      0.707ms    1.298ms
+      95th percentile                        987.977ms    360.075ms  220.091ms
+      99th percentile                      1,451.242ms    618.008ms  451.012ms
+      longest                              2,029.824ms  1,033.979ms  688.556ms
+    Idleness, in worker-seconds
+      total                                     31.558       24.550     23.803
+      unused while jobs waited                  29.421       21.487     12.710
+      unused share                               93.2%        87.5%      53.4%
+    Jobs, as the dispatchers count them
+      accepted                                     995          995        995
+      waiting                                        0            0          0
+      running                                        0            0          0
+      finished                                     918          927        932
+      in doubt                                      77           68         63
+    Jobs, as the simulator saw them
+      queued while a worker was idle               718          424        203
+      lost in a crash or on the way                 53           40         40
+      turned away by a crashed dispatcher            9            9          9
+    Placements
+      with a good token                              0          446        688
+      refused for a void token                       0           16         58
+      blind                                        995          543        289
+    Network
+      tokens issued                                  0        1,182      1,301
+      tokens lent                                    0            0        479
+      tokens lost on the way                         0          212        318
+      messages                                   3,383        4,353      6,711
+
+    """
+  arguments = "--workers 24 --dispatchers 4 --duration 5s --skew 1.5 --token-loss 15 "
+    + "--token-duplicates 30 --job-loss 2 --worker-restarts 8 --dispatcher-restarts 3 "
+    + "--downtime 300ms --avoid 500ms --drain --seed 7"
+  with_tool(() => { expect run_command(arguments) == CommandResult { stdout } })
+}
+
+test "a seed keeps its list, with jobs that are still open at the end" with scenarios {
+  stdout = """
+    job,dispatcher,arrival_us,work_us,wait_us,worker,placement,fate,counted
+    1,2,4796,109533,649,3,token,lost,running
+    2,1,23081,30054,,,,lost,waiting
+    3,1,71291,93183,280,1,token,finished,finished
+    4,1,186260,25478,398,2,token,finished,finished
+    5,1,224391,3522,514,2,token,finished,finished
+    6,1,246719,25345,532,2,token,finished,finished
+    7,1,270930,40326,636,1,token,finished,finished
+    8,1,294228,480991,455,3,token,running,running
+    9,1,316378,87765,332,2,token,running,running
+    10,2,319358,95656,573,1,token,running,running
+    11,2,331286,128056,,,,waiting,waiting
+    12,2,364417,21996,,,,waiting,waiting
+    13,2,373509,47310,,,,turned away,
+
+    """
+  arguments = "--workers 3 --dispatchers 2 --duration 400ms --load 130 --worker-restarts 1 "
+    + "--dispatcher-restarts 1 --downtime 50ms --jobs trading --seed 3"
+  with_tool(() => { expect run_command(arguments) == CommandResult { stdout } })
+}
+
 test "a value that makes no sense is refused, by its option's name" with scenarios {
   with_tool(() => {
     for arguments in [
@@ -175,6 +282,98 @@ test "a worker's crash loses the job that it runs, and one that's sent to it" wi
   })
 }
 
+test "a token from before a worker's crash is refused, and the job takes the new one"
+    with scenarios {
+  day = """
+    crash 50ms worker 1 50ms
+    job 100ms 1 200ms
+    """
+  stdout = """
+    1 worker and 1 dispatcher for 1s, replaying day.txt (seed 1)
+
+                                            random   tokens  trading
+    Wait of the jobs that started
+      mean                                 0.001ms  0.003ms  0.003ms
+      median                               0.001ms  0.003ms  0.003ms
+      95th percentile                      0.001ms  0.003ms  0.003ms
+      99th percentile                      0.001ms  0.003ms  0.003ms
+      longest                              0.001ms  0.003ms  0.003ms
+    Idleness, in worker-seconds
+      total                                  0.750    0.750    0.750
+      unused while jobs waited               0.000    0.000    0.000
+      unused share                            0.0%     0.0%     0.0%
+    Jobs, as the dispatchers count them
+      accepted                                   1        1        1
+      waiting                                    0        0        0
+      running                                    0        0        0
+      finished                                   1        1        1
+      in doubt                                   0        0        0
+    Jobs, as the simulator saw them
+      queued while a worker was idle             0        0        0
+      lost in a crash or on the way              0        0        0
+      turned away by a crashed dispatcher        0        0        0
+    Placements
+      with a good token                          0        1        1
+      refused for a void token                   0        1        1
+      blind                                      1        0        0
+    Network
+      tokens issued                              0        3        3
+      tokens lent                                0        0        0
+      tokens lost on the way                     0        0        0
+      messages                                   3        8        8
+
+    """
+  arguments = "--workers 1 --dispatchers 1 --lease 1h {instant}"
+  with_tool(() => {
+    expect replay_day(day, arguments) == CommandResult { stdout }
+  })
+}
+
+test "a worker is down from the microsecond of its crash, through outages that touch"
+    with scenarios {
+  day = """
+    job 100ms 1 100ms
+    job 150ms 1 10ms
+    crash 200001us worker 1 99999us
+    crash 300ms worker 1 100ms
+    job 299999us 1 10ms
+    job 399999us 1 10ms
+    job 500ms 1 100ms
+    crash 600002us worker 1 1ms
+    """
+  stdout = """
+    job,dispatcher,arrival_us,work_us,wait_us,worker,placement,fate,counted
+    1,1,100000,100000,1,1,blind,lost,in doubt
+    2,1,150000,10000,,,,lost,in doubt
+    5,1,299999,10000,,,,lost,in doubt
+    6,1,399999,10000,1,1,blind,finished,finished
+    7,1,500000,100000,1,1,blind,finished,finished
+
+    """
+  arguments = "--jobs random --workers 1 --dispatchers 1 {instant}"
+  with_tool(() => {
+    expect replay_day(day, arguments) == CommandResult { stdout }
+  })
+}
+
+test "a job that's lost on the way ends in doubt" with scenarios {
+  day = """
+    job 100ms 1 10ms
+    job 900ms 1 30ms
+    """
+  stdout = """
+    job,dispatcher,arrival_us,work_us,wait_us,worker,placement,fate,counted
+    1,1,100000,10000,,,,lost,in doubt
+    2,1,900000,30000,,,,lost,in doubt
+
+    """
+  arguments = "--jobs trading --workers 1 --dispatchers 1 --latency 1us --token-loss 0 "
+    + "--token-duplicates 0 --job-loss 100"
+  with_tool(() => {
+    expect replay_day(day, arguments) == CommandResult { stdout }
+  })
+}
+
 test "a dispatcher turns jobs away from the start of an outage until its end" with scenarios {
   day = """
     job 100ms 1 200ms
@@ -242,6 +441,7 @@ test "a replay that's bad, has no jobs or can't be read gives only an error" wit
     expect_error(replay_day(day, "--workers 3 --dispatchers 2"), 2, "line 4")
     expect_error(replay_day(day, "--workers 3 --dispatchers 2 --duration 1ms"), 2, "line 4")
     expect_error(replay_day("crash 1s worker 1 1s\n", "--jobs random"), 2, "no jobs")
+    expect_error(replay_day("# Only outages.\ncrash 1s worker 1 1s\n", ""), 2, "no jobs")
     expect_error(run_command("--replay missing.txt"), 1, "missing.txt")
   })
 }
@@ -494,6 +694,25 @@ test "rather than go blindly, a job takes the token of a worker that's avoided" 
     4,1,200000,10000,1,1,token,finished,finished
     5,1,201000,10000,1,2,token,finished,finished
     6,1,202000,10000,8001,1,blind,finished,finished
+
+    """
+  expect_replay(day, "--avoid 10s --jobs tokens --workers 2 --token-loss 0", stdout)
+}
+
+test "it does so even if that worker is still down, and is lost" with scenarios {
+  day = """
+    crash 10ms worker 2 10ms
+    crash 101ms worker 2 10ms
+    crash 120ms worker 2 1m
+    job 100ms 1 1s
+    job 200ms 1 1s
+    job 300ms 1 10ms
+    """
+  stdout = """
+    job,dispatcher,arrival_us,work_us,wait_us,worker,placement,fate,counted
+    4,1,100000,1000000,1,2,token,lost,in doubt
+    5,1,200000,1000000,1,1,token,finished,finished
+    6,1,300000,10000,,,,lost,in doubt
 
     """
   expect_replay(day, "--avoid 10s --jobs tokens --workers 2 --token-loss 0", stdout)

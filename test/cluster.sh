@@ -65,6 +65,11 @@ code=0
 "$PROGRAM" --duration 1ms > /dev/full || code=$?
 test "$code" = 1
 
+# So is help that can't be written, though with another code.
+code=0
+"$PROGRAM" --help > /dev/full || code=$?
+test "$code" = 101
+
 # So is a scenario that no machine has the memory for.
 code=0
 "$PROGRAM" --worker-restarts 10000000000000000 > report || code=$?
