@@ -39,10 +39,10 @@ pub fn render(setup: Scenario, outcomes: [Outcome]) -> Text {
   sheet.count("blind", run => run.tally.blind_placements)
 
   sheet.heading("Network")
-  sheet.count("tokens issued", run => run.tally.tokens_issued)
-  sheet.count("tokens lent", run => run.tally.tokens_lent)
-  sheet.count("tokens lost on the way", run => run.tally.tokens_lost)
-  sheet.count("messages", run => run.tally.messages)
+  sheet.count("tokens issued", run => run.network_tally.tokens_issued)
+  sheet.count("tokens lent", run => run.network_tally.tokens_lent)
+  sheet.count("tokens lost on the way", run => run.network_tally.tokens_lost)
+  sheet.count("messages", run => run.network_tally.messages)
 
   alignments = List.filled_by(outcomes.size + 1, i => if i == 0 { Align.left } else { Align.right })
   "{title(setup)}\n\n{unicode.format_table(sheet.rows, alignments)}"

@@ -2,7 +2,7 @@ import ./journal { Start }
 import ./protocol { Job }
 import ./ledger { Counts }
 import ./meter { Idleness, Waits }
-import ./simulation { Tally }
+import ./tally { NetworkTally, Tally }
 
 expect milliseconds(none) == "-" and milliseconds(1_234_005us) == "1,234.005ms"
 expect percentage(0, 0) == "-"
@@ -23,6 +23,8 @@ test "each figure is in its own row" {
       claims: 8,
       refusals: 9,
       blind_placements: 11,
+    },
+    network_tally: NetworkTally {
       tokens_issued: 12,
       tokens_lent: 13,
       tokens_lost: 14,

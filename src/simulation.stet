@@ -9,21 +9,10 @@ import ./network { Network }
 import ./protocol { DispatcherId, Job, Message, Node }
 import ./replay { Outage, Replay }
 import ./scenario { Policy, Scenario }
+import ./tally { NetworkTally, Tally }
 import ./token { WorkerId }
 import ./traffic { Traffic, eternity }
 import ./worker { Worker }
-
-pub data Tally {
-  turned_away: Int = 0,
-  claims: Int = 0,
-  refusals: Int = 0,
-  blind_placements: Int = 0,
-  queued_beside_idle: Int = 0,
-  tokens_issued: Int = 0,
-  tokens_lent: Int = 0,
-  tokens_lost: Int = 0,
-  messages: Int = 0,
-}
 
 pub data Outcome {
   policy: Policy,
@@ -32,6 +21,7 @@ pub data Outcome {
   waits: Waits?,
   idleness: Idleness,
   tally: Tally,
+  network_tally: NetworkTally,
   journal: Journal? = none,
 }
 
@@ -75,6 +65,7 @@ type Simulation {
   outages: Map<Node, Int> = Map(),  // A node stays down until the last of its outages ends.
   meter: Meter = Meter(),
   tally: Tally = Tally {},
+  network_tally: NetworkTally = NetworkTally {},
   journal: Journal?,
   // A job that arrives or is refused is sent within its dispatcher's patience, and a round trip
   // later it has been refused again or never will be. One that a crash holds up for longer goes
@@ -104,7 +95,7 @@ pub fn run(setup: Scenario, policy: Policy, day: Replay? = none) -> Outcome {
 
   // These leave out the drain, whose length differs from one policy to the next.
   idleness = world.meter.idleness
-  Tally { tokens_issued, tokens_lent, tokens_lost, messages, .. } = world.tally
+  network_tally = world.network_tally
 
   if setup.drain { world.drain() }
   if edit world.journal is some(log) { log.close(job => verdict(world.dispatchers[job.door], job)) }
@@ -114,7 +105,8 @@ pub fn run(setup: Scenario, policy: Policy, day: Replay? = none) -> Outcome {
     lost_jobs: world.meter.lost_jobs,
     waits: world.meter.waits(),
     idleness,
-    tally: Tally { ..world.tally, tokens_issued, tokens_lent, tokens_lost, messages },
+    tally: world.tally,
+    network_tally,
     journal: world.journal.take(),
   }
 }
@@ -334,6 +326,7 @@ fn Simulation.step_dispatcher(edit self, id: DispatcherId, event: dispatcher.Eve
 
 fn Simulation.send(edit self, message: Message) {
   @tally.count_sent(message)
+  @network_tally.count_sent(message)
   match @network.carry(message) {
     :lost => @lose(message)
     :once(delay) => @agenda.add(@now + delay, :delivery(message))
@@ -350,20 +343,5 @@ fn Simulation.lose_job(edit self, job: Job) {
 
 fn Simulation.lose(edit self, message: Message) {
   if message.job() is some(job) { @lose_job(job) }
-  match message {
-    :to_dispatcher(_, :volunteer(_)) => @tally.tokens_lost += 1
-    :to_dispatcher(_, :lend(tokens)) => @tally.tokens_lost += tokens.size
-    else => {}
-  }
-}
-
-fn Tally.count_sent(edit self, message: Message) {
-  @messages += 1
-  match message {
-    :to_worker(_, :assign(_, none)) => @blind_placements += 1
-    :to_dispatcher(_, :refuse(_)) => @refusals += 1
-    :to_dispatcher(_, :volunteer(_)) => @tokens_issued += 1
-    :to_dispatcher(_, :lend(tokens)) => @tokens_lent += tokens.size
-    else => {}
-  }
+  @network_tally.count_lost(message)
 }

@@ -41,7 +41,8 @@ test "with no peers to ask, trading is plain join-idle-queue" {
 
 test "if every token is lost, jobs are placed blindly and still finish" {
   outcome = run(Scenario { ..calm, token_loss: 100, load: 50 }, :trading)
-  expect outcome.tally.claims == 0 and outcome.tally.tokens_lost == outcome.tally.tokens_issued
+  expect outcome.tally.claims == 0
+    and outcome.network_tally.tokens_lost == outcome.network_tally.tokens_issued
   expect outcome.jobs.finished > outcome.jobs.accepted * 95 / 100
 }
 
@@ -55,7 +56,7 @@ test "with no jobs, each worker issues one token for each lease" {
   // The workers whose first lease is short enough begin one more.
   (lease, leases_begun, early_workers) = each((1s, 10, 59), (3s, 4, 19), (1m, 1, 9))
   outcome = run(Scenario { ..calm, load: 0, lease }, :tokens)
-  expect outcome.tally.tokens_issued == 60 * leases_begun + early_workers
+  expect outcome.network_tally.tokens_issued == 60 * leases_begun + early_workers
 }
 
 test "a seed repeats its run, and another doesn't" {
@@ -149,7 +150,7 @@ test "a dispatcher that's down takes in no tokens, and lends none" {
   tokens = copy world.dispatchers[0].shelf.tokens
   expect not tokens.is_empty()
 
-  sent = world.tally.messages
+  sent = world.network_tally.messages
   (body, lost) = each(
     (protocol.ToDispatcher.volunteer(token_of(1, serial: 9)), 1),
     (:lend([token_of(1, serial: 9), token_of(2, serial: 9)]), 2),
@@ -157,7 +158,7 @@ test "a dispatcher that's down takes in no tokens, and lends none" {
   )
   world.apply(1s, :delivery(:to_dispatcher(0, body)))
   expect world.dispatchers[0].shelf.tokens == tokens
-  expect world.tally.messages == sent and world.tally.tokens_lost == lost
+  expect world.network_tally.messages == sent and world.network_tally.tokens_lost == lost
 }
 
 test "both copies of a duplicated token arrive, so the second can be spent in vain" {
@@ -170,7 +171,9 @@ test "both copies of a duplicated token arrive, so the second can be spent in va
   world.run_until(10ms)
   world.apply(10ms, :arrival(Job { ..samples.job(1), door, arrival: 10ms }))
   world.run_until(20ms)
-  expect world.tally.tokens_issued == 1 and world.tally.claims == 1 and world.tally.refusals == 1
+  expect world.network_tally.tokens_issued == 1
+    and world.tally.claims == 1
+    and world.tally.refusals == 1
 }
 
 test "in a quiet cluster, the dispatchers hold about one token for each node" {
@@ -675,14 +678,19 @@ fn loan_sizes_in(messages: [Message]) -> List<Int> {
 }
 
 fn Model.tally(self) -> Tally {
-  sent = @sent[..@sent_in_time]
-  undelivered = @undelivered[..@undelivered_in_time]
   Tally {
     turned_away: @turned_away.size,
     claims: @claimed.size,
     refusals: @sent.count(message => message is :to_dispatcher(_, :refuse(_))),
     blind_placements: @sent.count(message => message is :to_worker(_, :assign(_, none))),
     queued_beside_idle: @idle_when_queued.count(idle => idle > 0),
+  }
+}
+
+fn Model.network_tally(self) -> NetworkTally {
+  sent = @sent[..@sent_in_time]
+  undelivered = @undelivered[..@undelivered_in_time]
+  NetworkTally {
     tokens_issued: volunteered_in(sent),
     tokens_lent: loan_sizes_in(sent).sum(),
     tokens_lost: volunteered_in(undelivered) + loan_sizes_in(undelivered).sum(),
@@ -745,6 +753,7 @@ fn Model.record(self, job: Job) -> Record {
 // The audit covers the idleness.
 fn Model.expect_to_match(self, outcome: Outcome) {
   expect outcome.tally == @tally()
+  expect outcome.network_tally == @network_tally()
   expect outcome.jobs == @jobs()
   expect outcome.lost_jobs == @lost_jobs()
   expect outcome.waits == @summary_of_waits()
@@ -885,7 +894,7 @@ const lone = Scenario { ..still, workers: 1, dispatchers: 1, latency: 1us, drain
 test "a worker boots only at the end of outages that touch, even if they start at zero" {
   day = replay_of("crash 1s worker 1 1s\ncrash 0s worker 1 1s\njob 1h 1 1s", lone)
   outcome = run(lone, :tokens, day)
-  expect outcome.tally.tokens_issued == 1 and outcome.idleness.total == 8
+  expect outcome.network_tally.tokens_issued == 1 and outcome.idleness.total == 8
 }
 
 test "a worker is down for what happens as it crashes, and up for what happens as it's back" {
@@ -956,15 +965,16 @@ test "a drain's work depends on its jobs, and not on how long it waits" (
   for length in [1m, 24h * 365, 24h * 365 * 10_000] {
     var world = Simulation(setup, storm.policy, replay_of(lines + delay.lines(length), setup))
     world.run_until(setup.duration)
-    before = copy world.tally
+    refusals_before = world.tally.refusals
+    before = copy world.network_tally
     world.drain()
 
     // A worker may have a few tokens for each try at placing a job, and one after each job that it
     // runs. A job is asked after whenever its age doubles, which the clock allows 60 times.
     tries = world.counts().accepted + world.tally.refusals
-    tokens = world.tally.tokens_issued - before.tokens_issued
-    expect tokens <= 4 * setup.workers * (1 + world.tally.refusals - before.refusals) + tries
-    expect world.tally.messages - before.messages <= tokens + 150 * tries
+    tokens = world.network_tally.tokens_issued - before.tokens_issued
+    expect tokens <= 4 * setup.workers * (1 + world.tally.refusals - refusals_before) + tries
+    expect world.network_tally.messages - before.messages <= tokens + 150 * tries
   }
 }
 
