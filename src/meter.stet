@@ -11,21 +11,25 @@ pub type Meter {
   now: Duration = 0s,
   unstarted: Set<JobId> = Set(),
   wait_micros: List<Int> = [],
-  pub idle_workers: Size = 0,
+  workers_up: Size,
   pub readonly idleness: Idleness = Idleness {},
   pub readonly lost_jobs: Int = 0,
   pub readonly live_jobs: Size = 0,  // accepted, and neither finished nor lost
 }
 
-pub fn Meter.new() -> Meter { Meter {} }
+pub fn Meter.new(workers: Size) -> Meter { Meter { workers_up: workers } }
+
+// Each job that has started keeps one worker busy, until it finishes or is lost.
+pub fn Meter.idle_workers(self) -> Size { @workers_up - (@live_jobs - @unstarted.size) }
 
 // Idleness goes unused when a job could have filled it. One job can only fill one worker.
 pub fn Meter.advance(edit self, now: Duration) {
   require now >= @now
 
   seconds = (now - @now).float_seconds()
-  @idleness.total += seconds * F64(@idle_workers)
-  @idleness.unused += seconds * F64(min(@idle_workers, @unstarted.size))
+  idle = @idle_workers()
+  @idleness.total += seconds * F64(idle)
+  @idleness.unused += seconds * F64(min(idle, @unstarted.size))
   @now = now
 }
 
@@ -47,6 +51,11 @@ pub fn Meter.lose(edit self, job: Job) {
   @lost_jobs += 1
   @live_jobs -= 1
 }
+
+// The caller also has to `lose` each of the worker's jobs.
+pub fn Meter.crash_worker(edit self) { @workers_up -= 1 }
+
+pub fn Meter.recover_worker(edit self) { @workers_up += 1 }
 
 // Covers the jobs that have started, and is none if none has.
 pub fn Meter.waits(self) -> Waits? {

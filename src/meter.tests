@@ -3,7 +3,7 @@ import tasks
 import ./samples { job }
 
 fn waits_of(seconds: [Int]) -> Waits? {
-  var meter = Meter()
+  var meter = Meter(seconds.size)
   meter.advance(1h)
   for id, wait in seconds {
     waiting = Job { ..job(id), arrival: 1h - 1s * wait }
@@ -22,7 +22,7 @@ expect waits_of(List.filled_by(200, i => 200 - i))
 
 test "the run stops if a job starts twice, or after it was lost" {
   sim.allow_panics(1)
-  var meter = Meter()
+  var meter = Meter(1)
   meter.accept(job(1))
   if each(false, true) { meter.lose(job(1)) } else { meter.start(job(1)) }
   expect tasks.isolated(() => {
@@ -32,8 +32,7 @@ test "the run stops if a job starts twice, or after it was lost" {
 }
 
 test "idleness is unused only as far as there are jobs to fill it" {
-  var meter = Meter()
-  meter.idle_workers = 2
+  var meter = Meter(2)
   meter.advance(1s)
   expect meter.idleness == Idleness { total: 2, unused: 0 }
 
@@ -42,8 +41,27 @@ test "idleness is unused only as far as there are jobs to fill it" {
   expect meter.idleness == Idleness { total: 4, unused: 2 }
 
   meter.start(job(0))
+  meter.finish()
   meter.lose(job(1))
   meter.advance(3s)
   expect meter.idleness == Idleness { total: 6, unused: 3 }
   expect meter.lost_jobs == 1
+}
+
+test "a worker is idle while it's up and isn't running a job" {
+  var meter = Meter(3)
+  for id in 0..2 { meter.accept(job(id)) }
+  expect meter.idle_workers() == 3
+  meter.start(job(0))
+  expect meter.idle_workers() == 2
+
+  // First an idle worker crashes, and then the busy one.
+  meter.crash_worker()
+  expect meter.idle_workers() == 1
+  meter.lose(job(0))
+  meter.crash_worker()
+  expect meter.idle_workers() == 1
+
+  for _ in 0..2 { meter.recover_worker() }
+  expect meter.idle_workers() == 3
 }

@@ -63,7 +63,7 @@ type Simulation {
   workers: List<Worker>,
   dispatchers: List<Dispatcher>,
   outages: Map<Node, Int> = Map(),  // A node stays down until the last of its outages ends.
-  meter: Meter = Meter(),
+  meter: Meter,
   tally: Tally = Tally {},
   network_tally: NetworkTally = NetworkTally {},
   journal: Journal?,
@@ -138,12 +138,12 @@ fn Simulation.new(setup: Scenario, policy: Policy, day: Replay? = none) -> Simul
     network: Network(setup.network_config(), fork(edit seeds)),
     workers: List.filled_by(setup.workers, id => Worker(id, worker_config, fork(edit seeds))),
     dispatchers: List.filled_by(setup.dispatchers, id => Dispatcher(id, config, fork(edit seeds))),
+    meter: Meter(setup.workers),
     journal: if setup.jobs == policy { Journal() } else { none },
     longest_try,
     tokens_wanted_until: setup.duration + longest_try,
   }
 
-  world.meter.idle_workers = setup.workers
   if day is some(log) {
     world.schedule_outages(log.outages.filter(outage => outage.start < setup.duration))
   }
@@ -236,8 +236,9 @@ fn Simulation.is_up(self, node: Node) -> Bool { not @outages.has(node) }
 // A crashed node gets no events, and drops what it had in memory when it boots.
 fn Simulation.crash(edit self, node: Node) {
   if node is :worker(id) and @is_up(node) {
-    if @workers[id].running is some(job) { @lose_job(job) } else { @meter.idle_workers -= 1 }
+    if @workers[id].running is some(job) { @lose_job(job) }
     for job in copy @workers[id].queue { @lose_job(job) }
+    @meter.crash_worker()
   }
 
   @agenda.cancel(node)
@@ -251,8 +252,7 @@ fn Simulation.recover(edit self, node: Node) {
   match node {
     :dispatcher(id) => @step_dispatcher(id, :boot)
     :worker(id) => {
-      // It's counted as it was when it crashed, since step_worker only counts the change.
-      if @workers[id].running is none { @meter.idle_workers += 1 }
+      @meter.recover_worker()
       @step_worker(id, :boot)
     }
   }
@@ -287,10 +287,8 @@ fn Simulation.step_worker(edit self, id: WorkerId, event: worker.Event) {
     if edit @journal is some(log) { log.finish(job) }
   }
 
-  if node.running is none { @meter.idle_workers -= 1 }
   actions = node.handle(@now, event)
-  if node.running is none { @meter.idle_workers += 1 }
-  if node.queue.size > queued and @meter.idle_workers > 0 { @tally.queued_beside_idle += 1 }
+  if node.queue.size > queued and @meter.idle_workers() > 0 { @tally.queued_beside_idle += 1 }
 
   for action in actions {
     match action {
