@@ -6,6 +6,8 @@ import ./traffic { eternity }
 
 pub data Outage { node: Node, start: Duration, length: Duration }
 
+pub fn Outage.end(self) -> Duration { @start + @length }
+
 pub type Replay {
   pub readonly jobs: List<Job>,        // in order of arrival, each with its line's index as its id
   pub readonly outages: List<Outage>,  // in an order that doesn't depend on the file's
@@ -99,6 +101,11 @@ pub fn Replay.duration(self) -> Duration {
   for job in @jobs { latest = max(latest, job.arrival) }
   for outage in @outages { latest = max(latest, outage.start) }
   latest.round_down(1s) + 1s
+}
+
+// The outages that happen in a run of this length.
+pub fn Replay.outages_before(self, end: Duration) -> List<Outage> {
+  @outages.filter(outage => outage.start < end)
 }
 
 // When each dispatcher goes down until the clock stops, if it does, in order of time. Only outages

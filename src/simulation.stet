@@ -2,16 +2,18 @@
 import random { Rng }
 import ./agenda { Agenda }
 import ./dispatcher { Dispatcher }
+import ./event { Event }
 import ./journal { Journal, Placement, Start, Verdict }
 import ./ledger { Counts }
 import ./meter { Idleness, Meter, Waits }
 import ./network { Network }
+import ./opening { Arrivals, Opening }
 import ./protocol { DispatcherId, Job, Message, Node }
-import ./replay { Outage, Replay }
+import ./replay { Replay }
 import ./scenario { Policy, Scenario }
 import ./tally { NetworkTally, Tally }
 import ./token { WorkerId }
-import ./traffic { Traffic, eternity }
+import ./traffic { eternity }
 import ./worker { Worker }
 
 pub data Outcome {
@@ -28,37 +30,10 @@ pub data Outcome {
 // A drain would have to go on past the longest Duration.
 pub data OutOfTime {}
 
-type Event =
-  | arrival(Job)
-  | delivery(Message)
-  | worker_timer(WorkerId, worker.Event)
-  | dispatcher_timer(DispatcherId, dispatcher.Event)
-  | crash(Node)
-  | recovery(Node)
-
-// The node that set this timer, if it can be canceled. A node's crash does that, and so does a
-// worker's next `wake_at`.
-fn timer_owner(event: Event) -> Node? {
-  match event {
-    :worker_timer(id, :wake) => :worker(id)
-    :dispatcher_timer(id, _) => :dispatcher(id)
-    else => none
-  }
-}
-
-type Arrivals = drawn(Traffic) | replayed(Deque<Job>)
-
-fn Arrivals.next_job(edit self) -> Job? {
-  match edit self {
-    :drawn(traffic) => traffic.next_job()
-    :replayed(jobs) => jobs.pop_front()
-  }
-}
-
 type Simulation {
   now: Duration = 0s,
-  agenda: Agenda<Event, Node> = Agenda(timer_owner),
-  traffic: Arrivals,
+  agenda: Agenda<Event, Node>,
+  arrivals: Arrivals,
   network: Network,
   workers: List<Worker>,
   dispatchers: List<Dispatcher>,
@@ -130,52 +105,32 @@ fn Simulation.new(setup: Scenario, policy: Policy, day: Replay? = none) -> Simul
   worker_config = setup.worker_config(policy)
   config = setup.dispatcher_config(policy)
   longest_try = config.patience + setup.answer_time()
+  network = Network(setup.network_config(), fork(edit seeds))
+  workers = List.filled_by(setup.workers, id => Worker(id, worker_config, fork(edit seeds)))
+  dispatchers = List.filled_by(setup.dispatchers, id => Dispatcher(id, config, fork(edit seeds)))
+  Opening { agenda, arrivals } = take match day {
+    some(log) => opening.replayed(setup, log)
+    none => opening.drawn(setup, traffic_rng, edit seeds)
+  }
+
   var world = Simulation {
-    traffic: match day {
-      some(log) => :replayed(Deque.of(log.jobs))
-      none => :drawn(Traffic(setup.traffic_config(), traffic_rng))
-    },
-    network: Network(setup.network_config(), fork(edit seeds)),
-    workers: List.filled_by(setup.workers, id => Worker(id, worker_config, fork(edit seeds))),
-    dispatchers: List.filled_by(setup.dispatchers, id => Dispatcher(id, config, fork(edit seeds))),
+    agenda,
+    arrivals,
+    network,
+    workers,
+    dispatchers,
     meter: Meter(setup.workers),
     journal: if setup.jobs == policy { Journal() } else { none },
     longest_try,
     tokens_wanted_until: setup.duration + longest_try,
   }
 
-  if day is some(log) {
-    world.schedule_outages(log.outages.filter(outage => outage.start < setup.duration))
-  }
-
-  for id in 0..setup.workers { world.agenda.add(0s, :worker_timer(id, :boot)) }
-  if day is none { world.schedule_restarts(setup, edit seeds) }
   world.schedule_arrival()
   world
 }
 
-// Ties go to what was added first, so these come before all else, even the first boots. Every crash
-// comes before any recovery, so that outages that touch make one.
-fn Simulation.schedule_outages(edit self, outages: [Outage]) {
-  for outage in outages { @agenda.add(outage.start, :crash(outage.node)) }
-  for outage in outages {
-    @agenda.add(outage.start + outage.length, :recovery(outage.node))
-  }
-}
-
-fn Simulation.schedule_restarts(edit self, setup: Scenario, edit rng: Rng) {
-  workers = List.filled_by(setup.worker_restarts, _ => Node.worker(rng.below(setup.workers)))
-  doors =
-    List.filled_by(setup.dispatcher_restarts, _ => Node.dispatcher(rng.below(setup.dispatchers)))
-  for node in workers + doors {
-    at = 1us * rng.below(setup.duration.micros())
-    @agenda.add(at, :crash(node))
-    @agenda.add(at + setup.downtime, :recovery(node))
-  }
-}
-
 fn Simulation.schedule_arrival(edit self) {
-  if @traffic.next_job() is some(job) { @agenda.add(job.arrival, :arrival(job)) }
+  if @arrivals.next_job() is some(job) { @agenda.add(job.arrival, :arrival(job)) }
 }
 
 fn Simulation.counts(self) -> Counts {

@@ -437,7 +437,7 @@ test "in any storm, nothing but outages is planned twice for the far future" (st
 // A slow, plain simulator. It starts from the real one's nodes, network, traffic and first events,
 // and shares none of its logic. It keeps lists of what happened, and counts them only at the end.
 data Model {
-  traffic: Arrivals,
+  arrivals: Arrivals,
   network: Network,
   workers: List<Worker>,
   dispatchers: List<Dispatcher>,
@@ -466,10 +466,11 @@ data Model {
 }
 
 fn Model.after_run(setup: Scenario, policy: Policy, day: Replay? = none) -> Model {
-  Simulation { traffic, network, workers, dispatchers, agenda, .. } = Simulation(setup, policy, day)
+  Simulation { arrivals, network, workers, dispatchers, agenda, .. } =
+    Simulation(setup, policy, day)
   var first_events = copy agenda
   var model = Model {
-    traffic,
+    arrivals,
     network,
     workers,
     dispatchers,
@@ -518,7 +519,7 @@ fn Model.is_drained(self) -> Bool {
 fn Model.apply(edit self, event: Event) {
   match event {
     :arrival(job) => {
-      if @traffic.next_job() is some(next) { @pending.push((next.arrival, :arrival(next))) }
+      if @arrivals.next_job() is some(next) { @pending.push((next.arrival, :arrival(next))) }
       @arrived.push(job)
       if not @tell_dispatcher(job.door, :arrive(job)) { @turned_away.push(job) }
     }
