@@ -1,9 +1,10 @@
 import cli
 import io
+import ./drain
 import ./replay { Cluster, Replay }
 import ./report
 import ./scenario { Policy, Scenario }
-import ./simulation
+import ./trial
 
 fn main() -> u8 {
   options = cli.read<Scenario>("idle-workers") catch e { return cli.report(e) }
@@ -14,7 +15,7 @@ fn main() -> u8 {
       replay.Invalid(:bad_line(number, problem)) =>
         io.report(2, "idle-workers: line {number} of the replay: {problem.message}")
       replay.Invalid(:no_jobs) => io.report(2, "idle-workers: the replay has no jobs")
-      simulation.OutOfTime(_) =>
+      drain.OutOfTime(_) =>
         io.report(2, "idle-workers: the jobs would take over 36,000 years to drain")
     }
   }
@@ -57,10 +58,8 @@ fn was_given(name: Str) -> Bool { Env.args().any(argument => argument.cut('=').0
 
 fn simulate_and_render(setup: Scenario, day: Replay?) -> Text {
   if setup.jobs is some(policy) {
-    report.list_jobs(
-      simulation.run(setup, policy, day).journal else panic("--jobs keeps a journal")
-    )
+    report.list_jobs(trial.run(setup, policy, day).journal else panic("--jobs keeps a journal"))
   } else {
-    report.render(setup, Policy.all.map(policy => simulation.run(setup, policy, day)))
+    report.render(setup, Policy.all.map(policy => trial.run(setup, policy, day)))
   }
 }

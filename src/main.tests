@@ -4,7 +4,7 @@ fn with_tool(scene: fn()) { scenarios.run(main, autostart: false, scene) }
 
 test "the command compares the policies on the scenario that its options give" with scenarios {
   setup = Scenario { workers: 9, dispatchers: 3, duration: 2s, token_loss: 12.5, lease: 1s }
-  stdout = report.render(setup, Policy.all.map(policy => simulation.run(setup, policy)))
+  stdout = report.render(setup, Policy.all.map(policy => trial.run(setup, policy)))
   with_tool(() => {
     expect run_command("--workers 9 --dispatchers 3 --duration 2s --token-loss 12.5 --lease 1s")
       == CommandResult { stdout }
@@ -31,7 +31,7 @@ test "each option sets its own part of the scenario" with scenarios {
     seed: 9,
   }
 
-  stdout = report.render(setup, Policy.all.map(policy => simulation.run(setup, policy)))
+  stdout = report.render(setup, Policy.all.map(policy => trial.run(setup, policy)))
   arguments = "--workers 7 --dispatchers 4 --duration 1s --job-time 40ms --load 70 --skew 2 "
     + "--latency 2ms --token-loss 10 --token-duplicates 20 --job-loss 3 --worker-restarts 5 "
     + "--dispatcher-restarts 6 --downtime 80ms --peers 1 --lease 10ms --seed 9"
@@ -175,7 +175,7 @@ test "a value that makes no sense is refused, by its option's name" with scenari
 
 test "--drain lets the run go on" with scenarios {
   setup = Scenario { workers: 9, dispatchers: 3, duration: 2s, load: 120, drain: true }
-  stdout = report.render(setup, Policy.all.map(policy => simulation.run(setup, policy)))
+  stdout = report.render(setup, Policy.all.map(policy => trial.run(setup, policy)))
   with_tool(() => {
     expect run_command("--workers 9 --dispatchers 3 --duration 2s --load 120 --drain")
       == CommandResult { stdout }
@@ -194,7 +194,7 @@ const header = "job,dispatcher,arrival_us,work_us,wait_us,worker,placement,fate,
 test "--jobs lists the chosen policy's jobs in place of the report" with scenarios {
   policy = each(Policy.all)
   setup = Scenario { workers: 9, dispatchers: 3, duration: 1s, jobs: policy }
-  stdout = report.list_jobs(simulation.run(setup, policy).journal else panic("no journal"))
+  stdout = report.list_jobs(trial.run(setup, policy).journal else panic("no journal"))
   expect stdout.starts_with("{header}1,")
   with_tool(() => {
     expect run_command("--workers 9 --dispatchers 3 --duration 1s --jobs {policy.name}")
@@ -909,7 +909,7 @@ test "no lease that's accepted has a job refused over and over" with scenarios {
         """
       day = replay.parse(lines, Cluster { workers: 2, dispatchers: 2 })
       for seed in 1..=4 {
-        outcome = simulation.run(Scenario { ..setup, seed }, :trading, day)
+        outcome = trial.run(Scenario { ..setup, seed }, :trading, day)
         expect outcome.tally.refusals < 20
         if outcome.jobs.in_doubt == 1 and outcome.tally.claims == 3 { went_as_planned += 1 }
       }

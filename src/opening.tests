@@ -1,4 +1,4 @@
-import ./replay { Cluster }
+import ./days { padded_replay_of }
 
 const lone = Scenario { workers: 1, dispatchers: 1, dispatcher_restarts: 0 }
 
@@ -16,8 +16,7 @@ fn Opening.events_at(self, time: Duration) -> List<Event> {
 }
 
 test "in a replay, a crash comes before a first boot or a recovery of the same microsecond" {
-  lines = "crash 0s worker 1 1s\ncrash 1s worker 1 1s\njob 5s 1 1s"
-  opening = replayed(lone, replay.parse(lines, Cluster { workers: 1, dispatchers: 1 }))
+  opening = replayed(lone, padded_replay_of("crash 0s worker 1 1s\ncrash 1s worker 1 1s", lone))
   expect opening.events_at(0s) == [crash, boot]
   expect opening.events_at(1s) == [crash, recovery]
 }

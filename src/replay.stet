@@ -1,7 +1,7 @@
 // A log of jobs and crashes, to be simulated in place of drawn ones.
 import cli
 import time
-import ./protocol { DispatcherId, Job, Node }
+import ./protocol { Job, Node }
 import ./traffic { eternity }
 
 pub data Outage { node: Node, start: Duration, length: Duration }
@@ -106,20 +106,6 @@ pub fn Replay.duration(self) -> Duration {
 // The outages that happen in a run of this length.
 pub fn Replay.outages_before(self, end: Duration) -> List<Outage> {
   @outages.filter(outage => outage.start < end)
-}
-
-// When each dispatcher goes down until the clock stops, if it does, in order of time. Only outages
-// that start before `end` count.
-pub fn Replay.last_crashes(self, end: Duration) -> List<(Duration, DispatcherId)> {
-  var down_from = Map<DispatcherId, Duration>()
-  for outage in reverse @outages.sorted_by(outage => outage.start) {
-    :dispatcher(id) = outage.node else continue
-    if outage.start < end and outage.start + outage.length >= (down_from.get(id) else eternity) {
-      down_from[id] = outage.start
-    }
-  }
-
-  down_from.map((id, at) => (at, id)).sorted()
 }
 
 const blanks = ascii_set(" \t")

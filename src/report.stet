@@ -2,7 +2,7 @@
 import unicode { Align }
 import ./journal { Journal, Record }
 import ./scenario { Scenario }
-import ./simulation { Outcome }
+import ./trial { Outcome }
 
 type Table { outcomes: [Outcome], rows: List<List<Text>> = [] }
 

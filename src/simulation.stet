@@ -5,7 +5,7 @@ import ./dispatcher { Dispatcher }
 import ./event { Event }
 import ./journal { Journal, Placement, Start, Verdict }
 import ./ledger { Counts }
-import ./meter { Idleness, Meter, Waits }
+import ./meter { Idleness, Meter }
 import ./network { Network }
 import ./opening { Arrivals, Opening }
 import ./protocol { DispatcherId, Job, Message, Node }
@@ -13,98 +13,31 @@ import ./replay { Replay }
 import ./scenario { Policy, Scenario }
 import ./tally { NetworkTally, Tally }
 import ./token { WorkerId }
-import ./traffic { eternity }
 import ./worker { Worker }
 
-pub data Outcome {
-  policy: Policy,
-  jobs: Counts,
-  lost_jobs: Int,
-  waits: Waits?,
-  idleness: Idleness,
-  tally: Tally,
-  network_tally: NetworkTally,
-  journal: Journal? = none,
-}
-
-// A drain would have to go on past the longest Duration.
-pub data OutOfTime {}
-
-type Simulation {
-  now: Duration = 0s,
-  agenda: Agenda<Event, Node>,
-  arrivals: Arrivals,
-  network: Network,
-  workers: List<Worker>,
-  dispatchers: List<Dispatcher>,
+pub type Simulation {
+  pub readonly now: Duration = 0s,
+  pub readonly agenda: Agenda<Event, Node>,
+  pub readonly arrivals: Arrivals,
+  pub readonly network: Network,
+  pub readonly workers: List<Worker>,
+  pub readonly dispatchers: List<Dispatcher>,
+  pub readonly meter: Meter,
+  pub readonly tally: Tally = Tally {},
+  pub readonly network_tally: NetworkTally = NetworkTally {},
   outages: Map<Node, Int> = Map(),  // A node stays down until the last of its outages ends.
-  meter: Meter,
-  tally: Tally = Tally {},
-  network_tally: NetworkTally = NetworkTally {},
   journal: Journal?,
-  // A job that arrives or is refused is sent within its dispatcher's patience, and a round trip
-  // later it has been refused again or never will be. One that a crash holds up for longer goes
-  // blindly, since its dispatcher comes back with no tokens.
-  longest_try: Duration,
-  tokens_wanted_until: Duration,  // the end of the last try that can have begun
-}
-
-// With a replay, its jobs and crashes take the place of those that the scenario would draw.
-pub fn run(setup: Scenario, policy: Policy, day: Replay? = none) -> Outcome {
-  claim if succeeds { result.jobs.add_up() }
-  claim if fails { setup.drain }
-  claim if succeeds and setup.drain { result.jobs.waiting == 0 and result.jobs.running == 0 }
-
-  var world = Simulation(setup, policy, day)
-  if setup.drain and day is some(log) {
-    // A dispatcher that never comes back can't settle its jobs. That's known as it crashes, which
-    // may be thousands of years before the drain would begin.
-    for (at, door) in log.last_crashes(setup.duration) {
-      world.run_until(at)
-      if not world.dispatchers[door].ledger.counts().are_settled() { fail OutOfTime {} }
-    }
-  }
-
-  world.run_until(setup.duration)
-  world.meter.advance(setup.duration)
-
-  // These leave out the drain, whose length differs from one policy to the next.
-  idleness = world.meter.idleness
-  network_tally = world.network_tally
-
-  if setup.drain { world.drain() }
-  if edit world.journal is some(log) { log.close(job => verdict(world.dispatchers[job.door], job)) }
-  Outcome {
-    policy,
-    jobs: world.counts(),
-    lost_jobs: world.meter.lost_jobs,
-    waits: world.meter.waits(),
-    idleness,
-    tally: world.tally,
-    network_tally,
-    journal: world.journal.take(),
-  }
-}
-
-// What a dispatcher says of a job that it accepted.
-fn verdict(node: Dispatcher, job: Job) -> Verdict {
-  status = node.ledger.open.get(job.id) else return :finished
-  match status {
-    :waiting => :waiting
-    :running => :running
-    :in_doubt => :in_doubt
-  }
 }
 
 // Each part has its own generator, so that every policy meets the same jobs and crashes.
 fn fork(edit seeds: Rng) -> Rng { random.new(seeds.next()) }
 
-fn Simulation.new(setup: Scenario, policy: Policy, day: Replay? = none) -> Simulation {
+// With a replay, its jobs and crashes take the place of those that the scenario would draw.
+pub fn Simulation.new(setup: Scenario, policy: Policy, day: Replay? = none) -> Simulation {
   var seeds = random.new(setup.seed)
   traffic_rng = fork(edit seeds)
   worker_config = setup.worker_config(policy)
   config = setup.dispatcher_config(policy)
-  longest_try = config.patience + setup.answer_time()
   network = Network(setup.network_config(), fork(edit seeds))
   workers = List.filled_by(setup.workers, id => Worker(id, worker_config, fork(edit seeds)))
   dispatchers = List.filled_by(setup.dispatchers, id => Dispatcher(id, config, fork(edit seeds)))
@@ -121,59 +54,52 @@ fn Simulation.new(setup: Scenario, policy: Policy, day: Replay? = none) -> Simul
     dispatchers,
     meter: Meter(setup.workers),
     journal: if setup.jobs == policy { Journal() } else { none },
-    longest_try,
-    tokens_wanted_until: setup.duration + longest_try,
   }
 
   world.schedule_arrival()
   world
 }
 
-fn Simulation.schedule_arrival(edit self) {
-  if @arrivals.next_job() is some(job) { @agenda.add(job.arrival, :arrival(job)) }
-}
+pub fn Simulation.is_up(self, node: Node) -> Bool { not @outages.has(node) }
 
-fn Simulation.counts(self) -> Counts {
+pub fn Simulation.counts(self) -> Counts {
   ledger.total(@dispatchers.map(node => node.ledger.counts()))
 }
 
-fn Simulation.run_until(edit self, end: Duration) {
-  while @agenda.pop_before(end) is some((at, event)) { @apply(at, event) }
+// The idleness from the start until `end`. Every event before then must have been applied.
+pub fn Simulation.measure_idleness(edit self, end: Duration) -> Idleness {
+  @meter.advance(end)
+  @meter.idleness
 }
 
-// Stops at the first event after which every job has ended, and is counted as finished or in doubt.
-fn Simulation.drain(edit self) {
-  while @meter.live_jobs > 0 { @drain_one_event() }
+// Hands over the journal, if one was kept, with what the dispatchers now say of each job.
+pub fn Simulation.close_journal(edit self) -> Journal? {
+  if edit @journal is some(log) { log.close(job => verdict(@dispatchers[job.door], job)) }
+  @journal.take()
+}
 
-  // Counting after each event would be slow, so this waits for one job at a time. Late news can
-  // take an earlier job out of doubt meanwhile, so it then counts again.
-  while not @counts().are_settled() {
-    for door in 0..@dispatchers.size {
-      for id in @dispatchers[door].ledger.open.keys() {
-        while @dispatchers[door].ledger.open.get(id) is some(:waiting | :running) {
-          @drain_one_event()
-        }
-      }
-    }
+// What a dispatcher says of a job that it accepted.
+fn verdict(node: Dispatcher, job: Job) -> Verdict {
+  status = node.ledger.open.get(job.id) else return :finished
+  match status {
+    :waiting => :waiting
+    :running => :running
+    :in_doubt => :in_doubt
   }
 }
 
-// Idle workers stop renewing their tokens once no job could use one, so waiting costs next to
-// nothing.
-fn Simulation.drain_one_event(edit self) {
-  (at, event) = @agenda.pop_before(eternity) else fail OutOfTime {}
-  match event {
-    :arrival(_) => return
-    :worker_timer(_, :wake) if at > @tokens_wanted_until => return
-    :delivery(:to_dispatcher(_, :refuse(_))) => @tokens_wanted_until = at + @longest_try
-    else => {}
-  }
+// Much of a run's time goes on moving the agenda's entries, which vector instructions do faster.
+pub simd fn Simulation.run_until(edit self, end: Duration) {
+  while @next_event(end) is some((at, event)) { @apply(at, event) }
+}
 
-  @apply(at, event)
+// Takes the next event that's due before `end` off the agenda, for the caller to apply or to drop.
+pub fn Simulation.next_event(edit self, end: Duration) -> (Duration, Event)? {
+  @agenda.pop_before(end)
 }
 
 // With the drain as a second caller, this would be left out of line, which slows every run.
-inline fn Simulation.apply(edit self, at: Duration, event: Event) {
+pub inline fn Simulation.apply(edit self, at: Duration, event: Event) {
   @now = at
   @meter.advance(at)
   match event {
@@ -185,8 +111,6 @@ inline fn Simulation.apply(edit self, at: Duration, event: Event) {
     :recovery(node) => @recover(node)
   }
 }
-
-fn Simulation.is_up(self, node: Node) -> Bool { not @outages.has(node) }
 
 // A crashed node gets no events, and drops what it had in memory when it boots.
 fn Simulation.crash(edit self, node: Node) {
@@ -211,6 +135,10 @@ fn Simulation.recover(edit self, node: Node) {
       @step_worker(id, :boot)
     }
   }
+}
+
+fn Simulation.schedule_arrival(edit self) {
+  if @arrivals.next_job() is some(job) { @agenda.add(job.arrival, :arrival(job)) }
 }
 
 fn Simulation.admit(edit self, job: Job) {

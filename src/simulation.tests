@@ -1,19 +1,12 @@
+import ./audit { Audit, live_workers }
+import ./days { Entry, day_of, is_down, lines_of, padded_replay_of, replay_of, tick }
+import ./drain { Drain, OutOfTime }
 import ./journal { Fate, Record }
-import ./network { longest_delay }
-import ./protocol { JobId }
+import ./model { Model, loan_sizes_in }
 import ./samples { token_of }
-import ./token { Token }
-
-const calm = Scenario {
-  workers: 60,
-  dispatchers: 6,
-  duration: 10s,
-  token_loss: 0,
-  token_duplicates: 0,
-  job_loss: 0,
-  worker_restarts: 0,
-  dispatcher_restarts: 0,
-}
+import ./setups { Storm, calm, still }
+import ./traffic { eternity }
+import ./trial { Outcome, run }
 
 fn Outcome.mean_wait(self) -> Duration { @waits?.mean else panic("no job started") }
 
@@ -101,9 +94,6 @@ test "a dispatcher that's down turns jobs away, and doubts those that finished m
   expect outcome.jobs.in_doubt > 0 and outcome.lost_jobs == 0
 }
 
-// No jobs come, and idle workers do nothing after they boot.
-const still = Scenario { ..calm, load: 0, lease: 1h }
-
 fn Simulation.crashes(self) -> List<(Duration, Node)> {
   var agenda = copy @agenda, crashes = List<(Duration, Node)>()
   while agenda.pop_before(24h) is some((at, event)) {
@@ -164,7 +154,7 @@ test "a dispatcher that's down takes in no tokens, and lends none" {
 test "both copies of a duplicated token arrive, so the second can be spent in vain" {
   var world = Simulation(Scenario { ..still, workers: 1, token_duplicates: 100 }, :tokens)
   world.run_until(1us)
-  (first_at, first) = world.agenda.pop_before(1s) else panic("the token wasn't sent")
+  (first_at, first) = world.next_event(1s) else panic("the token wasn't sent")
   :delivery(:to_dispatcher(door, :volunteer(_))) = first else panic("expected a token")
   world.apply(first_at, first)
   world.apply(first_at, :arrival(Job { ..samples.job(0), door, arrival: first_at }))
@@ -197,114 +187,10 @@ test "nor does each restart of a dispatcher add a timer for each job in doubt" {
   expect world.agenda.items().size < 10 * 60 + 2 * world.dispatchers[0].ledger.open.size
 }
 
-// A small cluster with any mix of faults, up to losing everything.
-type Few = Int where 0 <= it <= 4
-
-data Storm {
-  seed: Int,
-  policy: Policy,
-  workers: Few,
-  dispatchers: Few,
-  load: Few,
-  latency: Few,
-  token_loss: Few,
-  token_duplicates: Few,
-  job_loss: Few,
-  worker_restarts: Few,
-  dispatcher_restarts: Few,
-  downtime: Few,
-  peers: Few,
-  lease: Few,
-  avoid: Few?,
-}
-
-fn Storm.scenario(self) -> Scenario {
-  percents = [0.0, 2.0, 10.0, 40.0, 100.0]
-  latency = [1ms, 1us, 10ms, 40ms, 150ms][@latency]
-  shortest_lease = latency * if @avoid is none { 5 } else { 6 }
-  Scenario {
-    seed: @seed,
-    workers: 1 + @workers,
-    dispatchers: 1 + @dispatchers,
-    duration: 2s,
-    load: [80.0, 50.0, 10.0, 100.0, 200.0][@load],
-    latency,
-    token_loss: percents[@token_loss],
-    token_duplicates: percents[@token_duplicates],
-    job_loss: percents[@job_loss],
-    worker_restarts: 3 * @worker_restarts,
-    dispatcher_restarts: 3 * @dispatcher_restarts,
-    downtime: [1us, 2ms, 50ms, 300ms, 3s][@downtime],
-    peers: [3, 0, 1, 2, 99][@peers],
-    lease: if @lease == 0 { none } else { shortest_lease + [20ms, 100ms, 1s, 1h][@lease - 1] },
-    avoid: @avoid.map(choice => [300ms, 1us, 20ms, 1s, 1h][choice]),
-  }
-}
-
-// Watches a run from outside. It searches the whole cluster at each event, and uses neither the
-// meter nor the ledgers.
-data Audit {
-  accepted: Set<JobId> = Set(),
-  waits: Map<JobId, Duration> = Map(),
-  finished: Set<JobId> = Set(),
-  tokens_seen: Set<Token> = Set(),
-  tokens_honored: Set<Token> = Set(),
-  idle: Duration = 0s,
-  unused: Duration = 0s,
-}
-
-fn Simulation.live_workers(self) -> List<Int> {
-  List.filled_by(@workers.size, id => Int(id)).filter(id => @is_up(:worker(id)))
-}
-
-fn Audit.pass_time(edit self, world: Simulation, pending: [Event], until: Duration) {
-  live = world.live_workers()
-  idle = live.count(id => world.workers[id].running is none)
-  waiting = live.sum(id => world.workers[id].queue.size)
-    + world.dispatchers.sum(node => node.held.size)
-    + pending.count(event => event is :delivery(message) and message.job() is not none)
-  @idle += (until - world.now) * idle
-  @unused += (until - world.now) * min(idle, waiting)
-
-  // No job has vanished, or been copied.
-  expect @accepted.size == waiting + (live.size - idle) + @finished.size + world.meter.lost_jobs
-}
-
-fn Audit.apply(edit self, edit world: Simulation, at: Duration, event: Event) {
-  @pass_time(world, world.agenda.items() + [event], at)
-  running = world.workers.map(node => node.running)
-  if event is :arrival(job) and world.is_up(:dispatcher(job.door)) { @accepted.add(job.id) }
-  if event is :delivery(:to_dispatcher(_, :volunteer(token))) { @tokens_seen.add(token) }
-  if event is :worker_timer(id, :done(job))
-      and world.is_up(:worker(id))
-      and running[id]?.id == job {
-    @finished.add(job)
-  }
-
-  world.apply(at, event)
-
-  for id, node in world.workers {
-    if node.running is some(job) and node.running != running[id] {
-      expect @waits.put(job.id, at - job.arrival) is none
-      if event is :delivery(:to_worker(_, :assign(_, some(token)))) { @honor(token) }
-    }
-  }
-}
-
-fn Audit.honor(edit self, token: Token) {
-  expect not @tokens_honored.has(token)
-  expect not @tokens_seen.any(
-    other => other.worker == token.worker and other.number.is_newer_than(token.number)
-  )
-  @tokens_honored.add(token)
-}
-
 test "in any storm, the outcome agrees with an audit" (storm: Storm) {
   setup = storm.scenario()
   var world = Simulation(setup, storm.policy), audit = Audit {}
-  while world.agenda.pop_before(setup.duration) is some((at, event)) {
-    audit.apply(edit world, at, event)
-  }
+  while world.next_event(setup.duration) is some((at, event)) { audit.apply(edit world, at, event) }
 
   audit.pass_time(world, world.agenda.items(), setup.duration)
 
@@ -323,7 +209,7 @@ test "in any storm, the outcome agrees with an audit" (storm: Storm) {
 test "once a storm's traffic stops, every job ends up finished or in doubt" (storm: Storm) {
   setup = storm.scenario()
   var world = Simulation(setup, storm.policy), audit = Audit {}
-  while world.agenda.pop_before(30s) is some((at, event)) {
+  while world.next_event(30s) is some((at, event)) {
     if at < setup.duration or event is not :arrival(_) { audit.apply(edit world, at, event) }
   }
 
@@ -345,10 +231,10 @@ test "a drain leaves no job on a live node or on its way, and adds none" (storm:
   var world = Simulation(setup, storm.policy)
   world.run_until(setup.duration)
   arrived = (world.counts().accepted, world.tally.turned_away)
-  world.drain()
+  drain.settle(edit world, setup, storm.policy)
 
   expect (world.counts().accepted, world.tally.turned_away) == arrived
-  expect world.live_workers().all(id => world.workers[id].running is none)
+  expect live_workers(world).all(id => world.workers[id].running is none)
   expect world.dispatchers.all(node => node.held.is_empty())
   expect world.dispatchers.all(node => node.ledger.open.all((_, status) => status == :in_doubt))
   expect not world.agenda.items()
@@ -434,335 +320,6 @@ test "in any storm, nothing but outages is planned twice for the far future" (st
   }
 }
 
-// A slow, plain simulator. It starts from the real one's nodes, network, traffic and first events,
-// and shares none of its logic. It keeps lists of what happened, and counts them only at the end.
-data Model {
-  arrivals: Arrivals,
-  network: Network,
-  workers: List<Worker>,
-  dispatchers: List<Dispatcher>,
-  pending: List<(Duration, Event)>,
-  now: Duration = 0s,
-  down: List<Node> = [],  // A node is listed once for each outage that it's in.
-  sent: List<Message> = [],
-  undelivered: List<Message> = [],
-  arrived: List<Job> = [],
-  turned_away: List<Job> = [],
-  started: List<(Job, WorkerId, Duration)> = [],
-  crashed_with: List<Job> = [],
-  finished: List<Job> = [],
-  claimed: List<Job> = [],
-  idle_when_queued: List<Int> = [],  // for each job that queued, how many workers were idle
-  waits: List<Duration> = [],
-  sent_in_time: Size = 0,  // how many of `sent` came before the drain
-  undelivered_in_time: Size = 0,
-  avoid: Duration?,
-  doubts: List<(DispatcherId, WorkerId, Duration)> = [],  // since each dispatcher's last crash
-  last_told: Map<DispatcherId, Duration> = Map(),
-  passed_over: Int = 0,   // jobs that took a token when an avoided worker's was fresher
-  last_resorts: Int = 0,  // jobs that took an avoided worker's token
-  last_try: Duration,     // the end of the run, or the latest refusal after that
-  spare_network: Network,
-}
-
-fn Model.after_run(setup: Scenario, policy: Policy, day: Replay? = none) -> Model {
-  Simulation { arrivals, network, workers, dispatchers, agenda, .. } =
-    Simulation(setup, policy, day)
-  var first_events = copy agenda
-  var model = Model {
-    arrivals,
-    network,
-    workers,
-    dispatchers,
-    pending: [],
-    avoid: setup.avoid,
-    last_try: setup.duration,
-    spare_network: network,
-  }
-
-  round_trip = longest_delay(setup.latency) * 2 + 1us
-  try_time = setup.dispatcher_config(policy).patience + round_trip
-  while first_events.pop_before(24h) is some(next) { model.pending.push(next) }
-  while model.pending.find_min_by(next => next.0) is some(index) {
-    (at, event) = model.pending.remove(index)
-    if at >= setup.duration {
-      if not setup.drain or model.is_drained() { break }
-      if event is :arrival(_) | :crash(_) { continue }
-    }
-
-    // Idle workers here renew their tokens to the very end. Where the real ones don't, the token
-    // goes by the spare network, so as not to change how chance falls for the other messages. The
-    // figures then differ if such a token makes any difference to a job.
-    if event is :delivery(:to_dispatcher(_, :refuse(_))) {
-      model.last_try = max(model.last_try, at)
-    }
-
-    is_spare = event is :worker_timer(_, :wake) and at > model.last_try + try_time
-    model.now = at
-    if is_spare { swap(edit model.network, edit model.spare_network) }
-    model.apply(event)
-    if is_spare { swap(edit model.network, edit model.spare_network) }
-    if at < setup.duration {
-      model.sent_in_time = model.sent.size
-      model.undelivered_in_time = model.undelivered.size
-    }
-  }
-
-  model
-}
-
-fn Model.is_drained(self) -> Bool {
-  jobs = @jobs()
-  jobs.accepted == jobs.finished + jobs.in_doubt and jobs.accepted == @finished.size + @lost_jobs()
-}
-
-fn Model.apply(edit self, event: Event) {
-  match event {
-    :arrival(job) => {
-      if @arrivals.next_job() is some(next) { @pending.push((next.arrival, :arrival(next))) }
-      @arrived.push(job)
-      if not @tell_dispatcher(job.door, :arrive(job)) { @turned_away.push(job) }
-    }
-    :delivery(message) => {
-      was_heard = match message {
-        :to_worker(id, body) => @tell_worker(id, :receive(body))
-        :to_dispatcher(id, body) => @tell_dispatcher(id, :receive(body))
-      }
-
-      if not was_heard { @undelivered.push(message) }
-    }
-    :worker_timer(id, timer) => _ = @tell_worker(id, timer)
-    :dispatcher_timer(id, timer) => _ = @tell_dispatcher(id, timer)
-    :crash(node) => {
-      @down.push(node)
-      @doubts.retain(doubt => node != :dispatcher(doubt.0))
-      @pending.retain(next => not (next.1 is :dispatcher_timer(id, _) and node == :dispatcher(id)))
-      :worker(id) = node else return
-      if @workers[id].running is some(job) { @crashed_with.push_unique(job) }
-      for job in @workers[id].queue { @crashed_with.push_unique(job) }
-    }
-    :recovery(node) => {
-      @down.remove(@down.find(node) else panic("it had crashed"))
-      _ = match node {
-        :worker(id) => @tell_worker(id, :boot)
-        :dispatcher(id) => @tell_dispatcher(id, :boot)
-      }
-    }
-  }
-}
-
-// Returns false if the worker is down.
-fn Model.tell_worker(edit self, id: WorkerId, event: worker.Event) -> Bool {
-  if @down.has(:worker(id)) { return false }
-  if event is :receive(:assign(_, none)) and @workers[id].running is not none {
-    var idle = 0
-    for other, node in @workers {
-      if node.running is none and not @down.has(:worker(other)) { idle += 1 }
-    }
-
-    @idle_when_queued.push(idle)
-  }
-
-  running = @workers[id].running
-  for action in @workers[id].handle(@now, event) {
-    match action {
-      :send(message) => {
-        if message is :to_dispatcher(_, :report(_, :finished)) {
-          @finished.push(running else panic("it was running a job"))
-        }
-
-        @send(message)
-      }
-      :wake_at(at) => {
-        @pending.retain(next => next.1 != :worker_timer(id, :wake))
-        @pending.push((at, :worker_timer(id, :wake)))
-      }
-      :run(job) => {
-        if event is :receive(:assign(_, some(_))) { @claimed.push(job) }
-        @waits.push(@now - job.arrival)
-        @started.push((job, id, @now))
-        @pending.push((@now + job.work, :worker_timer(id, :done(job.id))))
-      }
-    }
-  }
-
-  true
-}
-
-// Returns false if the dispatcher is down.
-fn Model.tell_dispatcher(edit self, id: DispatcherId, event: dispatcher.Event) -> Bool {
-  if @down.has(:dispatcher(id)) { return false }
-  if event is not :boot and @last_told.get(id) != @now { @expect_no_needless_hold(id, @now - 1us) }
-  @last_told[id] = @now
-  before = copy @dispatchers[id]
-  actions = @dispatchers[id].handle(@now, event)
-  @note_doubts(id, before)
-  @check_placements(id, actions)
-  @expect_no_needless_hold(id, @now)
-  for action in actions {
-    match action {
-      :send(message) => @send(message)
-      :wake_at(at) => @pending.push((at, :dispatcher_timer(id, :wake)))
-      :check_at(at, job) => @pending.push((at, :dispatcher_timer(id, :check(job))))
-    }
-  }
-
-  true
-}
-
-fn Model.note_doubts(edit self, id: DispatcherId, before: Dispatcher) {
-  for job, status in copy @dispatchers[id].ledger.open {
-    if status != :in_doubt or before.ledger.open.get(job) == :in_doubt { continue }
-    sent = @sent.last_where(message => message is :to_worker(_, _) and message.job()?.id == job)
-    some(:to_worker(worker, _)) = sent else panic("it had been sent")
-    @doubts.push((id, worker, @now))
-  }
-}
-
-// The workers that this dispatcher isn't avoiding, or all of them if it's avoiding all.
-fn Model.wanted_workers(self, id: DispatcherId, at: Duration) -> List<Int> {
-  everyone = List.filled_by(@workers.size, worker => Int(worker))
-  time = @avoid else return everyone
-  others = everyone.filter(worker => {
-    not @doubts.any(doubt => doubt.0 == id and doubt.1 == worker and at < doubt.2 + time)
-  })
-
-  if others.is_empty() { everyone } else { others }
-}
-
-fn Model.expect_no_needless_hold(self, id: DispatcherId, at: Duration) {
-  if @dispatchers[id].held.is_empty() { return }
-  wanted = @wanted_workers(id, at)
-  expect @dispatchers[id].shelf.tokens.all(
-    (worker, token) => token.expires <= at or not wanted.has(worker)
-  )
-}
-
-fn freshest(tokens: [Token]) -> Token? { tokens.max_by(token => (token.expires, token.worker)) }
-
-// Goes backward, to put each token that was spent back among those that the dispatcher had.
-fn Model.check_placements(edit self, id: DispatcherId, actions: [dispatcher.Action]) {
-  var tokens = @dispatchers[id].shelf.tokens.values().filter(token => token.expires > @now)
-  for action in reverse actions {
-    :send(:to_worker(worker, :assign(_, spent))) = action else continue
-    if spent is some(token) { tokens.push(token) }
-    wanted = @wanted_workers(id, @now)
-    expect spent
-      == (freshest(tokens.filter(token => wanted.has(token.worker))) else freshest(tokens))
-    expect spent is not none or wanted.has(worker)
-    if spent != freshest(tokens) { @passed_over += 1 }
-    if not wanted.has(worker) { @last_resorts += 1 }
-  }
-}
-
-fn Model.send(edit self, message: Message) {
-  @sent.push(message)
-  delays: List<Duration> = match @network.carry(message) {
-    :lost => []
-    :once(delay) => [delay]
-    :twice(first, second) => [first, second]
-  }
-
-  if delays.is_empty() { @undelivered.push(message) }
-  for delay in delays { @pending.push((@now + delay, :delivery(message))) }
-}
-
-fn volunteered_in(messages: [Message]) -> Int {
-  messages.count(message => message is :to_dispatcher(_, :volunteer(_)))
-}
-
-fn loan_sizes_in(messages: [Message]) -> List<Int> {
-  messages.filter_map(message => {
-    :to_dispatcher(_, :lend(tokens)) = message else return none
-    Int(tokens.size)
-  })
-}
-
-fn Model.tally(self) -> Tally {
-  Tally {
-    turned_away: @turned_away.size,
-    claims: @claimed.size,
-    refusals: @sent.count(message => message is :to_dispatcher(_, :refuse(_))),
-    blind_placements: @sent.count(message => message is :to_worker(_, :assign(_, none))),
-    queued_beside_idle: @idle_when_queued.count(idle => idle > 0),
-  }
-}
-
-fn Model.network_tally(self) -> NetworkTally {
-  sent = @sent[..@sent_in_time]
-  undelivered = @undelivered[..@undelivered_in_time]
-  NetworkTally {
-    tokens_issued: volunteered_in(sent),
-    tokens_lent: loan_sizes_in(sent).sum(),
-    tokens_lost: volunteered_in(undelivered) + loan_sizes_in(undelivered).sum(),
-    messages: sent.size,
-  }
-}
-
-fn Model.jobs(self) -> Counts {
-  statuses = @dispatchers.flat_map(node => node.ledger.open.values())
-  Counts {
-    accepted: @dispatchers.sum(node => node.ledger.accepted),
-    waiting: statuses.count(status => status == :waiting),
-    running: statuses.count(status => status == :running),
-    finished: @dispatchers.sum(node => node.ledger.finished),
-    in_doubt: statuses.count(status => status == :in_doubt),
-  }
-}
-
-fn Model.lost_jobs(self) -> Int {
-  @crashed_with.size + @undelivered.count(
-    message => message is :to_worker(_, :assign(_, _)) | :to_dispatcher(_, :refuse(_))
-  )
-}
-
-// The shortest wait that at least this share of the jobs didn't exceed.
-fn Model.percentile(self, percent: Int) -> Duration? {
-  for index, wait in @waits.sorted() {
-    if (index + 1) * 100 >= @waits.size * percent { return wait }
-  }
-
-  none
-}
-
-fn Model.summary_of_waits(self) -> Waits? {
-  longest = try @waits.max()
-  Waits {
-    mean: 1us * (@waits.sum(wait => wait.micros()) / @waits.size),
-    median: try @percentile(50),
-    p95: try @percentile(95),
-    p99: try @percentile(99),
-    longest,
-  }
-}
-
-fn Model.record(self, job: Job) -> Record {
-  if @turned_away.has(job) { return Record { job, fate: :turned_away } }
-  start = @started.first_where(entry => entry.0 == job).map(((_, worker, at)) => Start {
-    wait: at - job.arrival,
-    worker,
-    placement: if @claimed.has(job) { :token } else { :blind },
-  })
-
-  var fate: Fate = if start is none { :waiting } else { :running }
-  if @finished.has(job) { fate = :finished }
-  if @crashed_with.has(job) or @undelivered.any(message => message.job() == job) { fate = :lost }
-  status = @dispatchers[job.door].ledger.open.get(job.id)
-  Record { job, fate, start, counted: Verdict.from_name(status?.name else "finished") }
-}
-
-// The audit covers the idleness.
-fn Model.expect_to_match(self, outcome: Outcome) {
-  expect outcome.tally == @tally()
-  expect outcome.network_tally == @network_tally()
-  expect outcome.jobs == @jobs()
-  expect outcome.lost_jobs == @lost_jobs()
-  expect outcome.waits == @summary_of_waits()
-  if outcome.journal is some(log) {
-    expect log.records.values() == @arrived.map(job => @record(job))
-  }
-}
-
 test "in any storm, the figures are those of a plain simulator" (storm: Storm) {
   setup = Scenario { ..storm.scenario(), drain: each(false, true), jobs: storm.policy }
   Model.after_run(setup, storm.policy).expect_to_match(run(setup, storm.policy))
@@ -795,53 +352,6 @@ test "so they are in a larger cluster, where everything that's counted happens" 
   expect model.idle_when_queued.has(0) and model.idle_when_queued.has(1)
   expect 0 < model.crashed_with.size < model.lost_jobs()
   if setup.avoid is not none { expect model.passed_over > 0 and model.last_resorts > 0 }
-}
-
-// A line of a replay. Its times are on a coarse grid, so that many coincide, and some are at or
-// past the end of a storm.
-type Tick = Int where 0 <= it <= 9
-const tick = 250ms
-
-type Entry =
-  | job(at: Tick, door: Few, work: Few)
-  | crash(at: Tick, is_worker: Bool, node: Few, extra_length: Few)
-
-fn Entry.line(self, setup: Scenario) -> Text {
-  match self {
-    :job(at, door, work) => "job {tick * at} {door % setup.dispatchers + 1} {tick * work}"
-    :crash(at, is_worker, node, extra_length) => {
-      (kind, count) = if is_worker {
-        ("worker", setup.workers)
-      } else {
-        ("dispatcher", setup.dispatchers)
-      }
-
-      "crash {tick * at} {kind} {node % count + 1} {tick * (1 + extra_length)}"
-    }
-  }
-}
-
-fn replay_of(text: Str, setup: Scenario) -> Replay {
-  replay.parse(text, replay.Cluster { workers: setup.workers, dispatchers: setup.dispatchers })
-}
-
-// Its last job makes it valid, and is too late to happen.
-fn day_of(entries: [Entry], setup: Scenario) -> Replay {
-  replay_of(entries.map(entry => entry.line(setup)).join("\n") + "\njob 1h 1 1s", setup)
-}
-
-// Whether the lines say that the node is down at that tick.
-fn is_down(entries: [Entry], setup: Scenario, node: Node, now: Int) -> Bool {
-  entries.any(entry => {
-    :crash(at, is_worker, number, extra_length) = entry else return false
-    crashed: Node = if is_worker {
-      :worker(number % setup.workers)
-    } else {
-      :dispatcher(number % setup.dispatchers)
-    }
-
-    crashed == node and tick * at < setup.duration and at <= now <= at + extra_length
-  })
 }
 
 test "in any replay, the figures are a plain simulator's" (storm: Storm, entries: List<Entry>) {
@@ -893,7 +403,7 @@ test "where a crash's line stands changes no figure" (storm: Storm, entries: Lis
 const lone = Scenario { ..still, workers: 1, dispatchers: 1, latency: 1us, drain: true }
 
 test "a worker boots only at the end of outages that touch, even if they start at zero" {
-  day = replay_of("crash 1s worker 1 1s\ncrash 0s worker 1 1s\njob 1h 1 1s", lone)
+  day = padded_replay_of("crash 1s worker 1 1s\ncrash 0s worker 1 1s", lone)
   outcome = run(lone, :tokens, day)
   expect outcome.network_tally.tokens_issued == 1 and outcome.idleness.total == 8
 }
@@ -931,12 +441,12 @@ test "workers that start together never leave more than their share of tokens on
   setup = Scenario { ..still, workers, latency: 1us * latency, lease }
   start = restart.map(at => 1us * (at + 1)) else 0s
   crashes = List.filled_by(workers, id => "crash {start - 1us} worker {id + 1} 1us\n").join("")
-  day = replay_of("job 1h 1 1s\n{if restart is none { "" } else { crashes }}", setup)
+  day = padded_replay_of(if restart is none { "" } else { crashes }, setup)
   var world = Simulation(setup, :tokens, day)
 
   trip = network.longest_delay(setup.latency) + 1us
   world.run_until(start + trip)
-  while world.agenda.pop_before(start + lease * 3) is some((at, event)) {
+  while world.next_event(start + lease * 3) is some((at, event)) {
     world.apply(at, event)
     tokens = world.dispatchers.flat_map(node => node.shelf.tokens.values())
     on_offer = Set.of(tokens.filter(token => token.expires > at).map(token => token.worker))
@@ -962,13 +472,13 @@ test "a drain's work depends on its jobs, and not on how long it waits" (
   delay: Delay,
 ) {
   setup = storm.scenario()
-  lines = entries.map(entry => "{entry.line(setup)}\n").join("")
+  lines = lines_of(entries, setup)
   for length in [1m, 24h * 365, 24h * 365 * 10_000] {
     var world = Simulation(setup, storm.policy, replay_of(lines + delay.lines(length), setup))
     world.run_until(setup.duration)
     refusals_before = world.tally.refusals
     before = copy world.network_tally
-    world.drain()
+    drain.settle(edit world, setup, storm.policy)
 
     // A worker may have a few tokens for each try at placing a job, and one after each job that it
     // runs. A job is asked after whenever its age doubles, which the clock allows 60 times.
@@ -1019,11 +529,12 @@ test "a drain's idle workers renew their tokens for as long as a job could use o
     day = replay_of("job 98us 1 30us\njob 98us 2 1us\njob 99us 3 1us\n".repeat(2) + crash, setup)
     var world = Simulation(setup, policy, day)
     world.run_until(setup.duration)
+    var drain = Drain(setup, policy)
     while world.meter.live_jobs > 0 {
-      world.drain_one_event()
+      drain.step(edit world)
       if not world.has_use_for_tokens() { continue }
       longest_use = max(longest_use, world.now - setup.duration)
-      idle = world.live_workers().filter(id => world.workers[id].running is none)
+      idle = live_workers(world).filter(id => world.workers[id].running is none)
       expect world.renewing_workers().has_all(Set.of(idle))
     }
 
