@@ -1,5 +1,6 @@
-// A slow, plain simulator. It starts from the real one's nodes, network, traffic and first events,
+// A slow, plain simulator. It starts from the real one's nodes, network, arrivals and first events,
 // and shares none of its logic. It keeps lists of what happened, and counts them only at the end.
+//
 // Keep it apart from the code that it checks, however alike they look, or one slip could change
 // both.
 import ./dispatcher { Dispatcher }
@@ -19,6 +20,7 @@ import ./trial { Outcome }
 import ./worker { Worker }
 
 pub data Model {
+  setup: Scenario,
   arrivals: Arrivals,
   network: Network,
   workers: List<Worker>,
@@ -38,63 +40,78 @@ pub data Model {
   waits: List<Duration> = [],
   sent_in_time: Size = 0,  // how many of `sent` came before the drain
   undelivered_in_time: Size = 0,
-  avoid: Duration?,
   doubts: List<(DispatcherId, WorkerId, Duration)> = [],  // since each dispatcher's last crash
   last_told: Map<DispatcherId, Duration> = Map(),
   passed_over: Int = 0,   // jobs that took a token when an avoided worker's was fresher
   last_resorts: Int = 0,  // jobs that took an avoided worker's token
   last_try: Duration,     // the end of the run, or the latest refusal after that
+  try_time: Duration,     // the longest that a try at placing a job can take
   spare_network: Network,
 }
 
 pub fn Model.after_run(setup: Scenario, policy: Policy, day: Replay? = none) -> Model {
+  var model = Model(setup, policy, day)
+  while model.next_event() is some((at, event)) { model.step(at, event) }
+  model
+}
+
+fn Model.new(setup: Scenario, policy: Policy, day: Replay?) -> Model {
   world = Simulation(setup, policy, day)
-  var first_events = copy world.agenda
-  var model = Model {
+  var first_events = copy world.agenda, pending = List<(Duration, Event)>()
+  while first_events.pop_before(24h) is some(next) { pending.push(next) }
+
+  round_trip = longest_delay(setup.latency) * 2 + 1us
+  Model {
+    setup,
     arrivals: world.arrivals,
     network: world.network,
     workers: world.workers,
     dispatchers: world.dispatchers,
-    pending: [],
-    avoid: setup.avoid,
+    pending,
     last_try: setup.duration,
+    try_time: setup.dispatcher_config(policy).patience + round_trip,
     spare_network: world.network,
   }
+}
 
-  round_trip = longest_delay(setup.latency) * 2 + 1us
-  try_time = setup.dispatcher_config(policy).patience + round_trip
-  while first_events.pop_before(24h) is some(next) { model.pending.push(next) }
-  while model.pending.find_min_by(next => next.0) is some(index) {
-    (at, event) = model.pending.remove(index)
-    if at >= setup.duration {
-      if not setup.drain or model.is_drained() { break }
+// Returns none when the run is over. A drain has no arrivals or crashes.
+fn Model.next_event(edit self) -> (Duration, Event)? {
+  while @pending.find_min_by(next => next.0) is some(index) {
+    (at, event) = @pending.remove(index)
+    if at >= @setup.duration {
+      if not @setup.drain or @is_drained() { return none }
       if event is :arrival(_) | :crash(_) { continue }
     }
 
-    // Idle workers here renew their tokens to the very end. Where the real ones don't, the token
-    // goes by the spare network, so as not to change how chance falls for the other messages. The
-    // figures then differ if such a token makes any difference to a job.
-    if event is :delivery(:to_dispatcher(_, :refuse(_))) {
-      model.last_try = max(model.last_try, at)
-    }
-
-    is_spare = event is :worker_timer(_, :wake) and at > model.last_try + try_time
-    model.now = at
-    if is_spare { swap(edit model.network, edit model.spare_network) }
-    model.apply(event)
-    if is_spare { swap(edit model.network, edit model.spare_network) }
-    if at < setup.duration {
-      model.sent_in_time = model.sent.size
-      model.undelivered_in_time = model.undelivered.size
-    }
+    return (at, event)
   }
 
-  model
+  none
 }
 
 fn Model.is_drained(self) -> Bool {
   jobs = @jobs()
   jobs.accepted == jobs.finished + jobs.in_doubt and jobs.accepted == @finished.size + @lost_jobs()
+}
+
+fn Model.step(edit self, at: Duration, event: Event) {
+  @now = at
+  if event is :delivery(:to_dispatcher(_, :refuse(_))) { @last_try = max(@last_try, at) }
+  is_needless_renewal = event is :worker_timer(_, :wake) and at > @last_try + @try_time
+  if is_needless_renewal { @apply_on_spare_network(event) } else { @apply(event) }
+  if at < @setup.duration {
+    @sent_in_time = @sent.size
+    @undelivered_in_time = @undelivered.size
+  }
+}
+
+// Idle workers here renew their tokens to the very end. Where the real ones don't, the token goes
+// by the spare network, so as not to change how chance falls for the other messages. The figures
+// then differ if such a token makes any difference to a job.
+fn Model.apply_on_spare_network(edit self, event: Event) {
+  swap(edit @network, edit @spare_network)
+  @apply(event)
+  swap(edit @network, edit @spare_network)
 }
 
 fn Model.apply(edit self, event: Event) {
@@ -203,7 +220,7 @@ fn Model.note_doubts(edit self, id: DispatcherId, before: Dispatcher) {
 // The workers that this dispatcher isn't avoiding, or all of them if it's avoiding all.
 fn Model.wanted_workers(self, id: DispatcherId, at: Duration) -> List<Int> {
   everyone = List.filled_by(@workers.size, worker => Int(worker))
-  time = @avoid else return everyone
+  time = @setup.avoid else return everyone
   others = everyone.filter(worker => {
     not @doubts.any(doubt => doubt.0 == id and doubt.1 == worker and at < doubt.2 + time)
   })
