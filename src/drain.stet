@@ -52,7 +52,7 @@ pub fn settle(edit world: Simulation, setup: Scenario, policy: Policy) {
 
 // Decides which events a drain drops. Idle workers stop renewing their tokens once no job could use
 // one, so waiting costs next to nothing.
-pub type Drain {
+type Drain {
   // A job that arrives or is refused is sent within its dispatcher's patience, and a round trip
   // later it has been refused again or never will be. One that a crash holds up for longer goes
   // blindly, since its dispatcher comes back with no tokens.
@@ -60,12 +60,12 @@ pub type Drain {
   tokens_wanted_until: Duration,  // the end of the last try that can have begun
 }
 
-pub fn Drain.new(setup: Scenario, policy: Policy) -> Drain {
+fn Drain.new(setup: Scenario, policy: Policy) -> Drain {
   longest_try = setup.dispatcher_config(policy).patience + setup.answer_time()
   Drain { longest_try, tokens_wanted_until: setup.duration + longest_try }
 }
 
-pub fn Drain.step(edit self, edit world: Simulation) {
+fn Drain.step(edit self, edit world: Simulation) {
   (at, event) = world.next_event(eternity) else fail OutOfTime {}
   match event {
     :arrival(_) => return

@@ -1,20 +1,17 @@
-import ./audit { Audit, live_workers }
-import ./days { Entry, day_of, is_down, lines_of, padded_replay_of, replay_of, tick }
-import ./drain { Drain, OutOfTime }
-import ./journal { Fate, Record }
+import ./audit { Audit }
+import ./days { Entry, day_of, is_down, padded_replay_of, replay_of, tick }
+import ./journal { Fate }
 import ./model { Model, loan_sizes_in }
+import ./outcomes { mean_wait, records_of }
 import ./samples { token_of }
 import ./setups { Storm, calm, still }
-import ./traffic { eternity }
 import ./trial { Outcome, run }
-
-fn Outcome.mean_wait(self) -> Duration { @waits?.mean else panic("no job started") }
 
 test "random placement waits as long as queueing theory says" {
   // Each worker is an M/M/1 queue. At half load, the mean wait is one job's time, half of the jobs
   // queue, and a worker is idle half of the time.
   outcome = run(Scenario { ..calm, load: 50, duration: 200s, latency: 1us }, :random)
-  expect 95ms < outcome.mean_wait() < 105ms
+  expect 95ms < mean_wait(outcome) < 105ms
   expect 0.49 < F64(outcome.tally.queued_beside_idle) / F64(outcome.jobs.accepted) < 0.51
   expect 5900 < outcome.idleness.total < 6100
 }
@@ -23,7 +20,7 @@ test "with uneven traffic, tokens beat random placement, and trading beats both"
   [blind, tokens, trading] =
     Policy.all.map(policy => run(calm, policy)) else panic("three policies")
   expect blind.jobs.accepted == tokens.jobs.accepted == trading.jobs.accepted
-  expect trading.mean_wait() * 4 < tokens.mean_wait() * 2 < blind.mean_wait()
+  expect mean_wait(trading) * 4 < mean_wait(tokens) * 2 < mean_wait(blind)
   expect trading.idleness.unused < tokens.idleness.unused < blind.idleness.unused
 }
 
@@ -202,7 +199,7 @@ test "in any storm, the outcome agrees with an audit" (storm: Storm) {
   expect (outcome.idleness.unused - audit.unused.float_seconds()).abs() < 1e-9
   expect outcome.waits?.longest == waits.max()
   if not waits.is_empty() {
-    expect outcome.mean_wait().micros() == waits.sum(wait => wait.micros()) / waits.size
+    expect mean_wait(outcome).micros() == waits.sum(wait => wait.micros()) / waits.size
   }
 }
 
@@ -226,41 +223,6 @@ test "once a storm's traffic stops, every job ends up finished or in doubt" (sto
   }
 }
 
-test "a drain leaves no job on a live node or on its way, and adds none" (storm: Storm) {
-  setup = storm.scenario()
-  var world = Simulation(setup, storm.policy)
-  world.run_until(setup.duration)
-  arrived = (world.counts().accepted, world.tally.turned_away)
-  drain.settle(edit world, setup, storm.policy)
-
-  expect (world.counts().accepted, world.tally.turned_away) == arrived
-  expect live_workers(world).all(id => world.workers[id].running is none)
-  expect world.dispatchers.all(node => node.held.is_empty())
-  expect world.dispatchers.all(node => node.ledger.open.all((_, status) => status == :in_doubt))
-  expect not world.agenda.items()
-    .any(event => event is :delivery(message) and message.job() is not none)
-}
-
-test "a drain adds nothing to the idleness" (storm: Storm) {
-  expect run(Scenario { ..storm.scenario(), drain: true }, storm.policy).idleness
-    == run(storm.scenario(), storm.policy).idleness
-}
-
-test "under overload, a drain brings the backlog into the waits" {
-  setup = Scenario { ..calm, load: 120 }
-  policy = each(Policy.all)
-  cut_short = run(setup, policy)
-  drained = run(Scenario { ..setup, drain: true }, policy)
-  expect cut_short.jobs.waiting > cut_short.jobs.accepted / 10
-  expect drained.jobs.finished == cut_short.jobs.accepted
-  expect drained.mean_wait() > cut_short.mean_wait()
-}
-
-fn records_of(setup: Scenario, policy: Policy, day: Replay? = none) -> List<Record> {
-  run(Scenario { ..setup, jobs: policy }, policy, day).journal?.records.values()
-    else panic("no journal")
-}
-
 test "in any storm, the list of jobs agrees with the report" (storm: Storm) {
   setup = Scenario { ..storm.scenario(), drain: each(false, true) }
   records = records_of(setup, storm.policy)
@@ -282,25 +244,7 @@ test "in any storm, the list of jobs agrees with the report" (storm: Storm) {
   waits = records.filter_map(record => record.start?.wait)
   expect outcome.waits?.longest == waits.max()
   if not waits.is_empty() {
-    expect outcome.mean_wait().micros() == waits.sum(wait => wait.micros()) / waits.size
-  }
-}
-
-test "a drain settles every job, and changes nothing that had happened" (storm: Storm) {
-  setup = storm.scenario()
-  cut_short = records_of(setup, storm.policy)
-  drained = records_of(Scenario { ..setup, drain: true }, storm.policy)
-  expect drained.map(record => record.job) == cut_short.map(record => record.job)
-  for index, late in drained {
-    expect late.fate is not :waiting | :running and late.counted is not some(:waiting | :running)
-
-    early = cut_short[index]
-    if early.fate is not :waiting | :running { expect late.fate == early.fate }
-    if early.start is none and late.start is some(start) {
-      expect late.job.arrival + start.wait >= setup.duration
-    } else {
-      expect late.start == early.start
-    }
+    expect mean_wait(outcome).micros() == waits.sum(wait => wait.micros()) / waits.size
   }
 }
 
@@ -425,7 +369,7 @@ test "a burst at a round time finds the tokens of an idle cluster" {
   setup = Scenario { duration: 301ms, drain: true }
   burst = List.filled_by(36, door => "job 300ms {door + 1} 100ms\n").join("").repeat(5)
   outcome = run(setup, :tokens, replay_of(burst, setup))
-  expect outcome.tally.blind_placements < 5 and outcome.mean_wait() < 2ms
+  expect outcome.tally.blind_placements < 5 and mean_wait(outcome) < 2ms
 }
 
 type Crowd = Int where 1 <= it <= 30
@@ -453,131 +397,4 @@ test "workers that start together never leave more than their share of tokens on
     expect workers - on_offer.size <= trip * workers / lease + 1
     expect tokens.all(token => token.expires <= at + lease)
   }
-}
-
-type Delay = long_job | long_outage | long_outage_with_held_job
-
-fn Delay.lines(self, length: Duration) -> Text {
-  match self {
-    :long_job => "job 1900ms 1 {length}"
-    :long_outage => "job 1900ms 1 1s\ncrash 1999ms dispatcher 1 {length}"
-    :long_outage_with_held_job =>
-      "job 1900ms 1 1s\n".repeat(6) + "crash 1900001us dispatcher 1 {length}"
-  }
-}
-
-test "a drain's work depends on its jobs, and not on how long it waits" (
-  storm: Storm,
-  entries: List<Entry>,
-  delay: Delay,
-) {
-  setup = storm.scenario()
-  lines = lines_of(entries, setup)
-  for length in [1m, 24h * 365, 24h * 365 * 10_000] {
-    var world = Simulation(setup, storm.policy, replay_of(lines + delay.lines(length), setup))
-    world.run_until(setup.duration)
-    refusals_before = world.tally.refusals
-    before = copy world.network_tally
-    drain.settle(edit world, setup, storm.policy)
-
-    // A worker may have a few tokens for each try at placing a job, and one after each job that it
-    // runs. A job is asked after whenever its age doubles, which the clock allows 60 times.
-    tries = world.counts().accepted + world.tally.refusals
-    tokens = world.network_tally.tokens_issued - before.tokens_issued
-    expect tokens <= 4 * setup.workers * (1 + world.tally.refusals - refusals_before) + tries
-    expect world.network_tally.messages - before.messages <= tokens + 150 * tries
-  }
-}
-
-fn Simulation.has_use_for_tokens(self) -> Bool {
-  @dispatchers.any(node => node.held.any(held => held.until >= @now))
-    or @agenda.items().any(event => match event {
-      :delivery(:to_worker(_, :assign(_, some(_))) | :to_dispatcher(_, :refuse(_))) => true
-      else => false
-    })
-}
-
-fn Simulation.renewing_workers(self) -> Set<Int> {
-  var agenda = copy @agenda, workers = Set<Int>()
-  while agenda.pop_before(eternity) is some((_, event)) {
-    if event is :worker_timer(id, :wake) { workers.add(id) }
-  }
-
-  workers
-}
-
-test "a drain's idle workers renew their tokens for as long as a job could use one" {
-  // The shortest lease, doubled tokens and a last-moment burst make for refusal after refusal.
-  policy = each(Policy.tokens, :trading)
-  crash = each("", "crash 99us dispatcher 1 3us", "crash 99us dispatcher 1 9us")
-  var longest_use = 0s
-  for seed in 0..100 {
-    setup = Scenario {
-      ..calm,
-      seed,
-      workers: 5,
-      dispatchers: 3,
-      duration: 100us,
-      job_time: 20us,
-      latency: 2us,
-      lease: 10us,
-      token_duplicates: 100,
-      drain: true,
-      jobs: policy,
-    }
-
-    day = replay_of("job 98us 1 30us\njob 98us 2 1us\njob 99us 3 1us\n".repeat(2) + crash, setup)
-    var world = Simulation(setup, policy, day)
-    world.run_until(setup.duration)
-    var drain = Drain(setup, policy)
-    while world.meter.live_jobs > 0 {
-      drain.step(edit world)
-      if not world.has_use_for_tokens() { continue }
-      longest_use = max(longest_use, world.now - setup.duration)
-      idle = live_workers(world).filter(id => world.workers[id].running is none)
-      expect world.renewing_workers().has_all(Set.of(idle))
-    }
-
-    Model.after_run(setup, policy, day).expect_to_match(run(setup, policy, day))
-  }
-
-  // That's longer than any one try.
-  expect longest_use > if policy == :trading { 14us } else { 7us }
-}
-
-// The clock stops during the fourth of these.
-const age = 24h * 365 * 10_000
-
-type Door = Int where 1 <= it <= 2
-type Age = Int where 0 <= it <= 3
-type Ages = Int where 1 <= it <= 3
-data LongOutage { door: Door, start: Age, length: Ages }
-
-test "a replay runs out of time, and at once, just if a job's dispatcher never comes back" (
-  length: Ages,
-  others: List<LongOutage>,
-  policy: Policy,
-) {
-  outages = [LongOutage { door: 1, start: 0, length }] + others
-  crashes = outages
-    .map(outage => {
-      "crash {50ms + age * outage.start} dispatcher {outage.door} {age * outage.length}\n"
-    })
-    .join("")
-
-  day = replay_of("{crashes}job 0s 1 100ms", calm)
-  setup = Scenario { ..calm, duration: day.duration(), drain: true }
-  is_never_back = [0, 1, 2, 3].all(now => {
-    outages.any(outage => outage.door == 1 and outage.start <= now < outage.start + outage.length)
-  })
-
-  if is_never_back {
-    expect run(setup, policy, day) fails OutOfTime {}
-  } else {
-    // Only random placement can get through that much quiet time.
-    expect run(setup, :random, day).jobs.in_doubt == 1
-  }
-
-  // Nothing waits for a dispatcher whose job finished before it crashed.
-  expect run(setup, :random, replay_of("{crashes}job 0s 1 1ms", calm)).jobs.finished == 1
 }
