@@ -48,3 +48,43 @@ test "workers that start together never leave more than their share of tokens on
     expect tokens.all(token => token.expires <= at + lease)
   }
 }
+
+// src/main.tests shows that the command accepts no shorter ones.
+test "no lease that's accepted has a job refused over and over" {
+  latency = each(1..=3)
+  avoids = each(false, true)
+  shortest = latency * if avoids { 6 } else { 5 }
+  lease = each(shortest..=(latency * 8))
+  setup = Scenario {
+    ..calm,
+    workers: 2,
+    dispatchers: 2,
+    duration: 1ms,
+    job_time: 200us,
+    latency: 1us * latency,
+    lease: 1us * lease,
+    avoid: if avoids { 1s } else { none },
+    drain: true,
+  }
+
+  // One worker is kept busy, and the other finishes a job unheard, so dispatcher 1 may avoid it.
+  // The last job comes at any point in that worker's lease. A blind pick can spoil all that, so
+  // several seeds are tried.
+  var went_as_planned = 0
+  for phase in 0..lease {
+    lines = """
+      job 50us 2 3ms
+      job 300us 1 50us
+      crash 340us dispatcher 1 50us
+      job {500 + phase}us 1 1us
+      """
+    day = replay_of(lines, setup)
+    for seed in 1..=4 {
+      outcome = run(Scenario { ..setup, seed }, :trading, day)
+      expect outcome.tally.refusals < 20
+      if outcome.jobs.in_doubt == 1 and outcome.tally.claims == 3 { went_as_planned += 1 }
+    }
+  }
+
+  expect went_as_planned >= lease
+}

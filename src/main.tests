@@ -875,46 +875,13 @@ test "with --avoid, a lease under six latencies is refused" with scenarios {
   })
 }
 
-test "no lease that's accepted has a job refused over and over" with scenarios {
+// src/leases.tests shows that these leases are long enough.
+test "a lease is accepted from five latencies up, or from six with --avoid" with scenarios {
   latency = each(1..=3)
   lease = each((latency * 4)..=(latency * 8))
-  avoids = each(false, true)
-  options = "--latency {latency}us --lease {lease}us {if avoids { "--avoid 1s" } else { "" }}"
+  (avoid, shortest) = each(("", latency * 5), ("--avoid 1s", latency * 6))
   with_tool(() => {
-    if run_command("--duration 1us {options}").exit_code == 2 { return }
-    setup = Scenario {
-      workers: 2,
-      dispatchers: 2,
-      duration: 1ms,
-      job_time: 200us,
-      latency: 1us * latency,
-      lease: 1us * lease,
-      avoid: if avoids { 1s } else { none },
-      token_loss: 0,
-      token_duplicates: 0,
-      job_loss: 0,
-      drain: true,
-    }
-
-    // One worker is kept busy, and the other finishes a job unheard, so dispatcher 1 may avoid it.
-    // The last job comes at any point in that worker's lease. A blind pick can spoil all that, so
-    // several seeds are tried.
-    var went_as_planned = 0
-    for phase in 0..lease {
-      lines = """
-        job 50us 2 3ms
-        job 300us 1 50us
-        crash 340us dispatcher 1 50us
-        job {500 + phase}us 1 1us
-        """
-      day = replay.parse(lines, Cluster { workers: 2, dispatchers: 2 })
-      for seed in 1..=4 {
-        outcome = trial.run(Scenario { ..setup, seed }, :trading, day)
-        expect outcome.tally.refusals < 20
-        if outcome.jobs.in_doubt == 1 and outcome.tally.claims == 3 { went_as_planned += 1 }
-      }
-    }
-
-    expect went_as_planned >= lease
+    ended = run_command("--duration 1us --latency {latency}us --lease {lease}us {avoid}")
+    if lease < shortest { expect_error(ended, 2, "--lease") } else { expect ended.exit_code == 0 }
   })
 }
