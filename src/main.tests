@@ -1,14 +1,39 @@
 import server/scenarios { CommandResult, run_command, write_file }
 
-fn with_tool(scene: fn()) { scenarios.run(main, autostart: false, scene) }
+// Runs the program on a new simulated machine, which has the file day.txt if `day` is given.
+fn command(arguments: Str, day: Str? = none) -> CommandResult {
+  var ended = CommandResult {}
+  scenarios.run(main, autostart: false, () => {
+    if day is some(lines) { write_file("day.txt", lines) }
+    ended = run_command(arguments)
+  })
+
+  ended
+}
+
+fn replay_day(day: Str, arguments: Str) -> CommandResult {
+  command("--replay day.txt {arguments}", day)
+}
+
+// The options for a network on which every message takes exactly 1us, and none comes twice.
+fn instant(token_loss: Int = 0, job_loss: Int = 0) -> Text {
+  "--latency 1us --token-duplicates 0 --token-loss {token_loss} --job-loss {job_loss}"
+}
+
+// With `instant`, a job that's lost goes into doubt 50,018us after it's sent. No token expires.
+const quick_doubts = "--dispatchers 1 --job-time 10ms --lease 1h"
+
+const header = "job,dispatcher,arrival_us,work_us,wait_us,worker,placement,fate,counted\n"
+
+fn expect_error(ended: CommandResult, exit_code: Int, words: Str) {
+  expect ended.exit_code == exit_code and ended.stdout == "" and ended.stderr.contains(words)
+}
 
 test "the command compares the policies on the scenario that its options give" with scenarios {
   setup = Scenario { workers: 9, dispatchers: 3, duration: 2s, token_loss: 12.5, lease: 1s }
   stdout = report.render(setup, Policy.all.map(policy => trial.run(setup, policy)))
-  with_tool(() => {
-    expect run_command("--workers 9 --dispatchers 3 --duration 2s --token-loss 12.5 --lease 1s")
-      == CommandResult { stdout }
-  })
+  expect command("--workers 9 --dispatchers 3 --duration 2s --token-loss 12.5 --lease 1s")
+    == CommandResult { stdout }
 }
 
 test "each option sets its own part of the scenario" with scenarios {
@@ -35,7 +60,7 @@ test "each option sets its own part of the scenario" with scenarios {
   arguments = "--workers 7 --dispatchers 4 --duration 1s --job-time 40ms --load 70 --skew 2 "
     + "--latency 2ms --token-loss 10 --token-duplicates 20 --job-loss 3 --worker-restarts 5 "
     + "--dispatcher-restarts 6 --downtime 80ms --peers 1 --lease 10ms --seed 9"
-  with_tool(() => { expect run_command(arguments) == CommandResult { stdout } })
+  expect command(arguments) == CommandResult { stdout }
 }
 
 test "with no jobs, the report has no waits, and the workers only renew their tokens"
@@ -76,8 +101,8 @@ test "with no jobs, the report has no waits, and the workers only renew their to
 
     """
   arguments = "--load 0 --workers 4 --dispatchers 2 --duration 2s --lease 1s --worker-restarts 0 "
-    + "--dispatcher-restarts 0 {instant}"
-  with_tool(() => { expect run_command(arguments) == CommandResult { stdout } })
+    + "--dispatcher-restarts 0 {instant()}"
+  expect command(arguments) == CommandResult { stdout }
 }
 
 test "a seed keeps its report, with every kind of fault" with scenarios {
@@ -119,7 +144,7 @@ test "a seed keeps its report, with every kind of fault" with scenarios {
   arguments = "--workers 24 --dispatchers 4 --duration 5s --skew 1.5 --token-loss 15 "
     + "--token-duplicates 30 --job-loss 2 --worker-restarts 8 --dispatcher-restarts 3 "
     + "--downtime 300ms --avoid 500ms --drain --seed 7"
-  with_tool(() => { expect run_command(arguments) == CommandResult { stdout } })
+  expect command(arguments) == CommandResult { stdout }
 }
 
 test "a seed keeps its list, with jobs that are still open at the end" with scenarios {
@@ -142,78 +167,57 @@ test "a seed keeps its list, with jobs that are still open at the end" with scen
     """
   arguments = "--workers 3 --dispatchers 2 --duration 400ms --load 130 --worker-restarts 1 "
     + "--dispatcher-restarts 1 --downtime 50ms --jobs trading --seed 3"
-  with_tool(() => { expect run_command(arguments) == CommandResult { stdout } })
+  expect command(arguments) == CommandResult { stdout }
 }
 
 test "a value that makes no sense is refused, by its option's name" with scenarios {
-  with_tool(() => {
-    for arguments in [
-      "--workers 0",
-      "--dispatchers 0",
-      "--duration 0s",
-      "--job-time 0s",
-      "--latency 0s",
-      "--downtime -1s",
-      "--load -1",
-      "--load inf",
-      "--skew nan",
-      "--token-loss 101",
-      "--peers -1",
-      "--worker-restarts -1",
-      "--jobs fastest",
-      "--lease 2ms",
-      "--lease 2499us",
-      "--avoid 0s",
-      "--avoid -1s",
-    ] {
-      ended = run_command(arguments)
-      expect ended.exit_code == 2 and ended.stdout == ""
-      expect ended.stderr.contains(arguments.cut(' ').0)
-    }
-  })
+  for arguments in [
+    "--workers 0",
+    "--dispatchers 0",
+    "--duration 0s",
+    "--job-time 0s",
+    "--latency 0s",
+    "--downtime -1s",
+    "--load -1",
+    "--load inf",
+    "--skew nan",
+    "--token-loss 101",
+    "--peers -1",
+    "--worker-restarts -1",
+    "--jobs fastest",
+    "--lease 2ms",
+    "--lease 2499us",
+    "--avoid 0s",
+    "--avoid -1s",
+  ] {
+    expect_error(command(arguments), 2, arguments.cut(' ').0)
+  }
 }
 
 test "--drain lets the run go on" with scenarios {
   setup = Scenario { workers: 9, dispatchers: 3, duration: 2s, load: 120, drain: true }
   stdout = report.render(setup, Policy.all.map(policy => trial.run(setup, policy)))
-  with_tool(() => {
-    expect run_command("--workers 9 --dispatchers 3 --duration 2s --load 120 --drain")
-      == CommandResult { stdout }
-  })
+  expect command("--workers 9 --dispatchers 3 --duration 2s --load 120 --drain")
+    == CommandResult { stdout }
 }
 
 test "a drain that would outlast the clock is an error" with scenarios {
-  with_tool(() => {
-    ended = run_command("--workers 1 --job-time 9000y --duration 9000y --load 3000 --drain")
-    expect ended.exit_code == 2 and ended.stdout == "" and ended.stderr.contains("36,000 years")
-  })
+  ended = command("--workers 1 --job-time 9000y --duration 9000y --load 3000 --drain")
+  expect_error(ended, 2, "36,000 years")
 }
-
-const header = "job,dispatcher,arrival_us,work_us,wait_us,worker,placement,fate,counted\n"
 
 test "--jobs lists the chosen policy's jobs in place of the report" with scenarios {
   policy = each(Policy.all)
   setup = Scenario { workers: 9, dispatchers: 3, duration: 1s, jobs: policy }
   stdout = report.list_jobs(trial.run(setup, policy).journal else panic("no journal"))
   expect stdout.starts_with("{header}1,")
-  with_tool(() => {
-    expect run_command("--workers 9 --dispatchers 3 --duration 1s --jobs {policy.name}")
-      == CommandResult { stdout }
-  })
+  expect command("--workers 9 --dispatchers 3 --duration 1s --jobs {policy.name}")
+    == CommandResult { stdout }
 }
 
 test "with no jobs, the list is just its header" with scenarios {
-  with_tool(() => {
-    expect run_command("--load 0 --duration 1ms --jobs tokens") == CommandResult { stdout: header }
-  })
+  expect command("--load 0 --duration 1ms --jobs tokens") == CommandResult { stdout: header }
 }
-
-fn replay_day(day: Str, arguments: Str) -> CommandResult {
-  write_file("day.txt", day)
-  run_command("--replay day.txt {arguments}")
-}
-
-const instant = "--latency 1us --token-loss 0 --token-duplicates 0 --job-loss 0"
 
 test "a replay's report covers the drain, but for the idleness and the network" with scenarios {
   day = "# two logs, joined\njob 900ms 1 400ms\njob 100ms 1 200ms\n\njob 950ms 1 300ms\n"
@@ -252,10 +256,8 @@ test "a replay's report covers the drain, but for the idleness and the network" 
       messages                                     6         16         16
 
     """
-  arguments = "--workers 1 --dispatchers 1 {instant}"
-  with_tool(() => {
-    expect replay_day(day, arguments) == CommandResult { stdout }
-  })
+  arguments = "--workers 1 --dispatchers 1 {instant()}"
+  expect replay_day(day, arguments) == CommandResult { stdout }
 }
 
 test "a worker's crash loses the job that it runs, and one that's sent to it" with scenarios {
@@ -276,10 +278,8 @@ test "a worker's crash loses the job that it runs, and one that's sent to it" wi
     7,1,310000,0,1,1,token,finished,finished
 
     """
-  arguments = "--jobs tokens --workers 2 --dispatchers 1 --lease 1h {instant}"
-  with_tool(() => {
-    expect replay_day(day, arguments) == CommandResult { stdout }
-  })
+  arguments = "--jobs tokens --workers 2 --dispatchers 1 --lease 1h {instant()}"
+  expect replay_day(day, arguments) == CommandResult { stdout }
 }
 
 test "a token from before a worker's crash is refused, and the job takes the new one"
@@ -323,10 +323,8 @@ test "a token from before a worker's crash is refused, and the job takes the new
       messages                                   3        8        8
 
     """
-  arguments = "--workers 1 --dispatchers 1 --lease 1h {instant}"
-  with_tool(() => {
-    expect replay_day(day, arguments) == CommandResult { stdout }
-  })
+  arguments = "--workers 1 --dispatchers 1 --lease 1h {instant()}"
+  expect replay_day(day, arguments) == CommandResult { stdout }
 }
 
 test "a worker is down from the microsecond of its crash, through outages that touch"
@@ -350,10 +348,8 @@ test "a worker is down from the microsecond of its crash, through outages that t
     7,1,500000,100000,1,1,blind,finished,finished
 
     """
-  arguments = "--jobs random --workers 1 --dispatchers 1 {instant}"
-  with_tool(() => {
-    expect replay_day(day, arguments) == CommandResult { stdout }
-  })
+  arguments = "--jobs random --workers 1 --dispatchers 1 {instant()}"
+  expect replay_day(day, arguments) == CommandResult { stdout }
 }
 
 test "a job that's lost on the way ends in doubt" with scenarios {
@@ -367,11 +363,8 @@ test "a job that's lost on the way ends in doubt" with scenarios {
     2,1,900000,30000,,,,lost,in doubt
 
     """
-  arguments = "--jobs trading --workers 1 --dispatchers 1 --latency 1us --token-loss 0 "
-    + "--token-duplicates 0 --job-loss 100"
-  with_tool(() => {
-    expect replay_day(day, arguments) == CommandResult { stdout }
-  })
+  arguments = "--jobs trading --workers 1 --dispatchers 1 {instant(job_loss: 100)}"
+  expect replay_day(day, arguments) == CommandResult { stdout }
 }
 
 test "a dispatcher turns jobs away from the start of an outage until its end" with scenarios {
@@ -393,10 +386,8 @@ test "a dispatcher turns jobs away from the start of an outage until its end" wi
     7,1,600000,10000,1,1,token,finished,finished
 
     """
-  arguments = "--jobs tokens --workers 1 --dispatchers 1 --lease 1h {instant}"
-  with_tool(() => {
-    expect replay_day(day, arguments) == CommandResult { stdout }
-  })
+  arguments = "--jobs tokens --workers 1 --dispatchers 1 --lease 1h {instant()}"
+  expect replay_day(day, arguments) == CommandResult { stdout }
 }
 
 test "jobs arrive in order of time and then of line, and none at or after --duration"
@@ -410,10 +401,8 @@ test "jobs arrive in order of time and then of line, and none at or after --dura
     2,1,1500000,100000,2250001,1,blind,finished,finished
 
     """
-  arguments = "--jobs random --workers 1 --dispatchers 2 --duration 2s {instant}"
-  with_tool(() => {
-    expect replay_day(day, arguments) == CommandResult { stdout }
-  })
+  arguments = "--jobs random --workers 1 --dispatchers 2 --duration 2s {instant()}"
+  expect replay_day(day, arguments) == CommandResult { stdout }
 }
 
 test "a drain waits for a dispatcher that's down with a job" with scenarios {
@@ -424,69 +413,46 @@ test "a drain waits for a dispatcher that's down with a job" with scenarios {
     2,2,500000,10000,3000002,1,blind,finished,finished
 
     """
-  arguments =
-    "--jobs trading --workers 1 --dispatchers 2 --latency 1us --token-loss 100 --job-loss 0"
-  with_tool(() => {
-    expect replay_day(day, arguments) == CommandResult { stdout }
-  })
-}
-
-fn expect_error(ended: CommandResult, exit_code: Int, words: Str) {
-  expect ended.exit_code == exit_code and ended.stdout == "" and ended.stderr.contains(words)
+  arguments = "--jobs trading --workers 1 --dispatchers 2 {instant(token_loss: 100)}"
+  expect replay_day(day, arguments) == CommandResult { stdout }
 }
 
 test "a replay that's bad, has no jobs or can't be read gives only an error" with scenarios {
-  with_tool(() => {
-    day = "# Tuesday\njob 1s 2 10ms\n\njob 2s 3 10ms\ncrash 1s worker 0 1s\n"
-    expect_error(replay_day(day, "--workers 3 --dispatchers 2"), 2, "line 4")
-    expect_error(replay_day(day, "--workers 3 --dispatchers 2 --duration 1ms"), 2, "line 4")
-    expect_error(replay_day("crash 1s worker 1 1s\n", "--jobs random"), 2, "no jobs")
-    expect_error(replay_day("# Only outages.\ncrash 1s worker 1 1s\n", ""), 2, "no jobs")
-    expect_error(run_command("--replay missing.txt"), 1, "missing.txt")
-  })
+  day = "# Tuesday\njob 1s 2 10ms\n\njob 2s 3 10ms\ncrash 1s worker 0 1s\n"
+  expect_error(replay_day(day, "--workers 3 --dispatchers 2"), 2, "line 4")
+  expect_error(replay_day(day, "--workers 3 --dispatchers 2 --duration 1ms"), 2, "line 4")
+  expect_error(replay_day("crash 1s worker 1 1s\n", "--jobs random"), 2, "no jobs")
+  expect_error(replay_day("# Only outages.\ncrash 1s worker 1 1s\n", ""), 2, "no jobs")
+  expect_error(command("--replay missing.txt"), 1, "missing.txt")
 }
 
 test "a replay refuses the options for drawn traffic, even at their defaults" with scenarios {
-  with_tool(() => {
-    for option in [
-      "--load 85",
-      "--skew 1",
-      "--downtime 2s",
-      "--worker-restarts 20",
-      "--dispatcher-restarts 3",
-    ] {
-      for arguments in [copy option, option.replace(" ", "=")] {
-        expect_error(replay_day("job 1s 1 10ms\n", arguments), 2, option.cut(' ').0)
-      }
+  for option in [
+    "--load 85",
+    "--skew 1",
+    "--downtime 2s",
+    "--worker-restarts 20",
+    "--dispatcher-restarts 3",
+  ] {
+    for arguments in [copy option, option.replace(" ", "=")] {
+      expect_error(replay_day("job 1s 1 10ms\n", arguments), 2, option.cut(' ').0)
     }
-  })
+  }
 }
 
 test "the whole file sets --duration and --job-time, unless they're given" with scenarios {
   day = "job 0s 1 1s\njob 2s 1 3s\ncrash 70s worker 1 1us"
-  with_tool(() => {
-    for (given, spelled_out) in [
-      ("", "--duration 71s --job-time 2s --drain"),
-      ("--duration 1s", "--duration 1s --job-time 2s"),
-    ] {
-      expect replay_day(day, "--workers 1 {given}") == replay_day(day, "--workers 1 {spelled_out}")
-    }
+  for (given, spelled_out) in [
+    ("", "--duration 71s --job-time 2s --drain"),
+    ("--duration 1s", "--duration 1s --job-time 2s"),
+  ] {
+    expect replay_day(day, "--workers 1 {given}") == replay_day(day, "--workers 1 {spelled_out}")
+  }
 
-    implied = replay_day(day, "--workers 1")
-    expect implied.stdout.contains(" for 71s, ")
-    expect replay_day(day, "--workers 1 --duration=60s").stdout.contains(" for 60s, ")
-    expect replay_day(day, "--workers 1 --job-time 100ms").stdout != implied.stdout
-  })
-}
-
-// A job that's lost goes into doubt 50,018us after it's sent.
-const one_door =
-  "--dispatchers 1 --job-time 10ms --lease 1h --latency 1us --token-duplicates 0 " + "--job-loss 0"
-
-fn expect_replay(day: Str, arguments: Str, stdout: Str) {
-  with_tool(() => {
-    expect replay_day(day, "{arguments} {one_door}") == CommandResult { stdout }
-  })
+  implied = replay_day(day, "--workers 1")
+  expect implied.stdout.contains(" for 71s, ")
+  expect replay_day(day, "--workers 1 --duration=60s").stdout.contains(" for 60s, ")
+  expect replay_day(day, "--workers 1 --job-time 100ms").stdout != implied.stdout
 }
 
 test "with --avoid, blind jobs keep away from a worker whose job is in doubt" with scenarios {
@@ -518,7 +484,8 @@ test "with --avoid, blind jobs keep away from a worker whose job is in doubt" wi
     12,1,208000,10000,72001,1,blind,finished,finished
 
     """
-  expect_replay(day, "--avoid 10s --jobs tokens --workers 2 --token-loss 0", stdout)
+  arguments = "--avoid 10s --jobs tokens --workers 2 {quick_doubts} {instant()}"
+  expect replay_day(day, arguments) == CommandResult { stdout }
 }
 
 test "under every policy, they all go to the one worker that's left" with scenarios {
@@ -570,7 +537,8 @@ test "under every policy, they all go to the one worker that's left" with scenar
       messages                                   36        41        41
 
     """
-  expect_replay(day, "--avoid 10s --workers 2 --token-loss 100", stdout)
+  arguments = "--avoid 10s --workers 2 {quick_doubts} {instant(token_loss: 100)}"
+  expect replay_day(day, arguments) == CommandResult { stdout }
 }
 
 test "a worker is sent jobs again exactly --avoid after the doubt" with scenarios {
@@ -589,7 +557,8 @@ test "a worker is sent jobs again exactly --avoid after the doubt" with scenario
     6,1,1150018,10000,1,3,token,finished,finished
 
     """
-  expect_replay(day, "--avoid 1s --jobs trading --workers 3 --token-loss 0", stdout)
+  arguments = "--avoid 1s --jobs trading --workers 3 {quick_doubts} {instant()}"
+  expect replay_day(day, arguments) == CommandResult { stdout }
 }
 
 test "a second job's doubt starts --avoid again" with scenarios {
@@ -610,7 +579,8 @@ test "a second job's doubt starts --avoid again" with scenarios {
     7,1,1200000,10000,1,2,token,finished,finished
 
     """
-  expect_replay(day, "--avoid 1s --jobs tokens --workers 2 --token-loss 0", stdout)
+  arguments = "--avoid 1s --jobs tokens --workers 2 {quick_doubts} {instant()}"
+  expect replay_day(day, arguments) == CommandResult { stdout }
 }
 
 test "a dispatcher that avoids every worker places jobs as usual" with scenarios {
@@ -627,7 +597,8 @@ test "a dispatcher that avoids every worker places jobs as usual" with scenarios
     4,1,205000,10000,5001,1,blind,finished,finished
 
     """
-  expect_replay(day, "--avoid 10s --jobs tokens --workers 1 --token-loss 0", stdout)
+  arguments = "--avoid 10s --jobs tokens --workers 1 {quick_doubts} {instant()}"
+  expect replay_day(day, arguments) == CommandResult { stdout }
 }
 
 test "a dispatcher's crash makes it forget whom it was avoiding" with scenarios {
@@ -646,7 +617,8 @@ test "a dispatcher's crash makes it forget whom it was avoiding" with scenarios 
     7,1,500000,10000,1,2,token,finished,finished
 
     """
-  expect_replay(day, "--avoid 10s --jobs tokens --workers 2 --token-loss 0", stdout)
+  arguments = "--avoid 10s --jobs tokens --workers 2 {quick_doubts} {instant()}"
+  expect replay_day(day, arguments) == CommandResult { stdout }
 }
 
 test "a job that goes into doubt after a restart has its worker avoided" with scenarios {
@@ -676,7 +648,8 @@ test "a job that goes into doubt after a restart has its worker avoided" with sc
     11,1,207000,10000,63001,1,blind,finished,finished
 
     """
-  expect_replay(day, "--avoid 10s --jobs tokens --workers 2 --token-loss 0", stdout)
+  arguments = "--avoid 10s --jobs tokens --workers 2 {quick_doubts} {instant()}"
+  expect replay_day(day, arguments) == CommandResult { stdout }
 }
 
 test "rather than go blindly, a job takes the token of a worker that's avoided" with scenarios {
@@ -696,7 +669,8 @@ test "rather than go blindly, a job takes the token of a worker that's avoided" 
     6,1,202000,10000,8001,1,blind,finished,finished
 
     """
-  expect_replay(day, "--avoid 10s --jobs tokens --workers 2 --token-loss 0", stdout)
+  arguments = "--avoid 10s --jobs tokens --workers 2 {quick_doubts} {instant()}"
+  expect replay_day(day, arguments) == CommandResult { stdout }
 }
 
 test "it does so even if that worker is still down, and is lost" with scenarios {
@@ -715,7 +689,8 @@ test "it does so even if that worker is still down, and is lost" with scenarios 
     6,1,300000,10000,,,,lost,in doubt
 
     """
-  expect_replay(day, "--avoid 10s --jobs tokens --workers 2 --token-loss 0", stdout)
+  arguments = "--avoid 10s --jobs tokens --workers 2 {quick_doubts} {instant()}"
+  expect replay_day(day, arguments) == CommandResult { stdout }
 }
 
 test "worker K of N's first token lasts K/N of the lease, at each restart too" with scenarios {
@@ -741,10 +716,8 @@ test "worker K of N's first token lasts K/N of the lease, at each restart too" w
     11,1,8005000,10000,1,3,token,finished,finished
 
     """
-  arguments = "--jobs tokens --workers 3 --dispatchers 1 --lease 30ms {instant}"
-  with_tool(() => {
-    expect replay_day(day, arguments) == CommandResult { stdout }
-  })
+  arguments = "--jobs tokens --workers 3 --dispatchers 1 --lease 30ms {instant()}"
+  expect replay_day(day, arguments) == CommandResult { stdout }
 }
 
 test "a first token's share of the lease is rounded up" with scenarios {
@@ -784,10 +757,8 @@ test "a first token's share of the lease is rounded up" with scenarios {
       messages                                   3        8        8
 
     """
-  arguments = "--workers 3 --dispatchers 1 --lease 1499999us {instant}"
-  with_tool(() => {
-    expect replay_day("job 100ms 1 10ms\n", arguments) == CommandResult { stdout }
-  })
+  arguments = "--workers 3 --dispatchers 1 --lease 1499999us {instant()}"
+  expect replay_day("job 100ms 1 10ms\n", arguments) == CommandResult { stdout }
 }
 
 test "a drain waits out a long job and a long outage" with scenarios {
@@ -798,26 +769,22 @@ test "a drain waits out a long job and a long outage" with scenarios {
     2,1,110000,172800000000,1,333,token,finished,finished
 
     """
-  arguments = "--jobs tokens --workers 500 --dispatchers 1 --job-time 100ms --lease 30ms {instant}"
-  with_tool(() => {
-    expect replay_day(day, arguments) == CommandResult { stdout }
-  })
+  arguments =
+    "--jobs tokens --workers 500 --dispatchers 1 --job-time 100ms --lease 30ms {instant()}"
+  expect replay_day(day, arguments) == CommandResult { stdout }
 }
 
 test "a drain waits out a long outage of a dispatcher that's holding a job" with scenarios {
   day = "job 100ms 1 10ms\ncrash 100001us dispatcher 1 1000h\n"
   stdout = "{header}1,1,100000,10000,3600000000002,1,blind,finished,finished\n"
-  arguments = "--jobs trading --workers 1 --dispatchers 2 --lease 1ms --latency 1us "
-    + "--token-duplicates 0 --job-loss 0 --token-loss 100"
-  with_tool(() => {
-    expect replay_day(day, arguments) == CommandResult { stdout }
-  })
+  arguments = "--jobs trading --workers 1 --dispatchers 2 --lease 1ms {instant(token_loss: 100)}"
+  expect replay_day(day, arguments) == CommandResult { stdout }
 }
 
 test "with idle workers too, a drain that would outlast the clock is an error" with scenarios {
   day = "job 0s 1 20000y\n".repeat(4) + "crash 0s worker 1 500ms\n"
   arguments = "--jobs {each("tokens", "trading")} --workers 2 --job-time 100ms"
-  with_tool(() => { expect_error(replay_day(day, arguments), 2, "drain") })
+  expect_error(replay_day(day, arguments), 2, "drain")
 }
 
 test "that error doesn't wait for --duration if a job's dispatcher is down for good"
@@ -825,23 +792,19 @@ test "that error doesn't wait for --duration if a job's dispatcher is down for g
   // The last line puts the default --duration 19,999 years away.
   day = "job 0s 1 100ms\ncrash 50ms dispatcher 1 20000y\ncrash 19999y dispatcher 1 20000y\n"
   arguments = each("--jobs tokens", "--jobs trading", "--jobs random", "")
-  with_tool(() => {
-    expect_error(replay_day(day, arguments), 2, "drain")
+  expect_error(replay_day(day, arguments), 2, "drain")
 
-    // If that line is cut off, the dispatcher does come back.
-    expect replay_day(day, "{arguments} --duration 1s").exit_code == 0
-  })
+  // If that line is cut off, the dispatcher does come back.
+  expect replay_day(day, "{arguments} --duration 1s").exit_code == 0
 }
 
 test "a replay with Unix times is refused, by its earliest job's line" with scenarios {
   day = "crash 0s worker 1 1s\njob 1700000000s 1 100ms\njob 31536000s 2 100ms\n"
   arguments = each("--jobs random", "--duration 1s", "")
-  with_tool(() => {
-    ended = replay_day(day, arguments)
-    expect_error(ended, 2, "line 3")
-    expect_error(ended, 2, "times count from the start of the run")
-    expect_error(replay_day("{day}job 1s 1\n", arguments), 2, "line 4")
-  })
+  ended = replay_day(day, arguments)
+  expect_error(ended, 2, "line 3")
+  expect_error(ended, 2, "times count from the start of the run")
+  expect_error(replay_day("{day}job 1s 1\n", arguments), 2, "line 4")
 }
 
 test "one job within 365 days is enough" with scenarios {
@@ -852,10 +815,8 @@ test "one job within 365 days is enough" with scenarios {
     1,1,1700000000000000,100000,1,1,blind,finished,finished
 
     """
-  arguments = "--jobs random --workers 1 --dispatchers 1 {instant}"
-  with_tool(() => {
-    expect replay_day(day, arguments) == CommandResult { stdout }
-  })
+  arguments = "--jobs random --workers 1 --dispatchers 1 {instant()}"
+  expect replay_day(day, arguments) == CommandResult { stdout }
 }
 
 test "with --avoid, a lease under six latencies is refused" with scenarios {
@@ -866,13 +827,11 @@ test "with --avoid, a lease under six latencies is refused" with scenarios {
     job 110ms 2 6s
     job 5500001us 1 1ms
     """
-  arguments = "--avoid 10s --workers 2 --dispatchers 2 --job-time 1s --lease 5us {instant}"
-  with_tool(() => {
-    expect_error(run_command("--duration 1ms --avoid 1s --lease 2999us"), 2, "--lease")
-    expect_error(replay_day(day, arguments), 2, "--lease")
-    expect run_command("--duration 1ms --avoid 1s --lease 3ms").exit_code == 0
-    expect run_command("--duration 1ms --lease 2500us").exit_code == 0
-  })
+  arguments = "--avoid 10s --workers 2 --dispatchers 2 --job-time 1s --lease 5us {instant()}"
+  expect_error(command("--duration 1ms --avoid 1s --lease 2999us"), 2, "--lease")
+  expect_error(replay_day(day, arguments), 2, "--lease")
+  expect command("--duration 1ms --avoid 1s --lease 3ms").exit_code == 0
+  expect command("--duration 1ms --lease 2500us").exit_code == 0
 }
 
 // src/leases.tests shows that these leases are long enough.
@@ -880,8 +839,6 @@ test "a lease is accepted from five latencies up, or from six with --avoid" with
   latency = each(1..=3)
   lease = each((latency * 4)..=(latency * 8))
   (avoid, shortest) = each(("", latency * 5), ("--avoid 1s", latency * 6))
-  with_tool(() => {
-    ended = run_command("--duration 1us --latency {latency}us --lease {lease}us {avoid}")
-    if lease < shortest { expect_error(ended, 2, "--lease") } else { expect ended.exit_code == 0 }
-  })
+  ended = command("--duration 1us --latency {latency}us --lease {lease}us {avoid}")
+  if lease < shortest { expect_error(ended, 2, "--lease") } else { expect ended.exit_code == 0 }
 }
