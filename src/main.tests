@@ -25,15 +25,20 @@ const quick_doubts = "--dispatchers 1 --job-time 10ms --lease 1h"
 
 const header = "job,dispatcher,arrival_us,work_us,wait_us,worker,placement,fate,counted\n"
 
+fn list_of(rows: Str) -> CommandResult { CommandResult { stdout: "{header}{rows}\n" } }
+
+fn report_of(setup: Scenario) -> CommandResult {
+  CommandResult { stdout: report.render(setup, Policy.all.map(policy => trial.run(setup, policy))) }
+}
+
 fn expect_error(ended: CommandResult, exit_code: Int, words: Str) {
   expect ended.exit_code == exit_code and ended.stdout == "" and ended.stderr.contains(words)
 }
 
 test "the command compares the policies on the scenario that its options give" with scenarios {
   setup = Scenario { workers: 9, dispatchers: 3, duration: 2s, token_loss: 12.5, lease: 1s }
-  stdout = report.render(setup, Policy.all.map(policy => trial.run(setup, policy)))
   expect command("--workers 9 --dispatchers 3 --duration 2s --token-loss 12.5 --lease 1s")
-    == CommandResult { stdout }
+    == report_of(setup)
 }
 
 test "each option sets its own part of the scenario" with scenarios {
@@ -56,11 +61,10 @@ test "each option sets its own part of the scenario" with scenarios {
     seed: 9,
   }
 
-  stdout = report.render(setup, Policy.all.map(policy => trial.run(setup, policy)))
   arguments = "--workers 7 --dispatchers 4 --duration 1s --job-time 40ms --load 70 --skew 2 "
     + "--latency 2ms --token-loss 10 --token-duplicates 20 --job-loss 3 --worker-restarts 5 "
     + "--dispatcher-restarts 6 --downtime 80ms --peers 1 --lease 10ms --seed 9"
-  expect command(arguments) == CommandResult { stdout }
+  expect command(arguments) == report_of(setup)
 }
 
 test "with no jobs, the report has no waits, and the workers only renew their tokens"
@@ -148,8 +152,7 @@ test "a seed keeps its report, with every kind of fault" with scenarios {
 }
 
 test "a seed keeps its list, with jobs that are still open at the end" with scenarios {
-  stdout = """
-    job,dispatcher,arrival_us,work_us,wait_us,worker,placement,fate,counted
+  rows = """
     1,2,4796,109533,649,3,token,lost,running
     2,1,23081,30054,,,,lost,waiting
     3,1,71291,93183,280,1,token,finished,finished
@@ -163,11 +166,10 @@ test "a seed keeps its list, with jobs that are still open at the end" with scen
     11,2,331286,128056,,,,waiting,waiting
     12,2,364417,21996,,,,waiting,waiting
     13,2,373509,47310,,,,turned away,
-
     """
   arguments = "--workers 3 --dispatchers 2 --duration 400ms --load 130 --worker-restarts 1 "
     + "--dispatcher-restarts 1 --downtime 50ms --jobs trading --seed 3"
-  expect command(arguments) == CommandResult { stdout }
+  expect command(arguments) == list_of(rows)
 }
 
 test "a value that makes no sense is refused, by its option's name" with scenarios {
@@ -196,9 +198,7 @@ test "a value that makes no sense is refused, by its option's name" with scenari
 
 test "--drain lets the run go on" with scenarios {
   setup = Scenario { workers: 9, dispatchers: 3, duration: 2s, load: 120, drain: true }
-  stdout = report.render(setup, Policy.all.map(policy => trial.run(setup, policy)))
-  expect command("--workers 9 --dispatchers 3 --duration 2s --load 120 --drain")
-    == CommandResult { stdout }
+  expect command("--workers 9 --dispatchers 3 --duration 2s --load 120 --drain") == report_of(setup)
 }
 
 test "a drain that would outlast the clock is an error" with scenarios {
@@ -270,16 +270,14 @@ test "a worker's crash loses the job that it runs, and one that's sent to it" wi
     job 300ms 1 20ms
     job 310ms 1 0s
     """
-  stdout = """
-    job,dispatcher,arrival_us,work_us,wait_us,worker,placement,fate,counted
+  rows = """
     2,1,100000,1000000,1,2,token,lost,in doubt
     3,1,110000,30000,1,1,token,finished,finished
     6,1,300000,20000,,,,lost,in doubt
     7,1,310000,0,1,1,token,finished,finished
-
     """
   arguments = "--jobs tokens --workers 2 --dispatchers 1 --lease 1h {instant()}"
-  expect replay_day(day, arguments) == CommandResult { stdout }
+  expect replay_day(day, arguments) == list_of(rows)
 }
 
 test "a token from before a worker's crash is refused, and the job takes the new one"
@@ -339,17 +337,15 @@ test "a worker is down from the microsecond of its crash, through outages that t
     job 500ms 1 100ms
     crash 600002us worker 1 1ms
     """
-  stdout = """
-    job,dispatcher,arrival_us,work_us,wait_us,worker,placement,fate,counted
+  rows = """
     1,1,100000,100000,1,1,blind,lost,in doubt
     2,1,150000,10000,,,,lost,in doubt
     5,1,299999,10000,,,,lost,in doubt
     6,1,399999,10000,1,1,blind,finished,finished
     7,1,500000,100000,1,1,blind,finished,finished
-
     """
   arguments = "--jobs random --workers 1 --dispatchers 1 {instant()}"
-  expect replay_day(day, arguments) == CommandResult { stdout }
+  expect replay_day(day, arguments) == list_of(rows)
 }
 
 test "a job that's lost on the way ends in doubt" with scenarios {
@@ -357,14 +353,12 @@ test "a job that's lost on the way ends in doubt" with scenarios {
     job 100ms 1 10ms
     job 900ms 1 30ms
     """
-  stdout = """
-    job,dispatcher,arrival_us,work_us,wait_us,worker,placement,fate,counted
+  rows = """
     1,1,100000,10000,,,,lost,in doubt
     2,1,900000,30000,,,,lost,in doubt
-
     """
   arguments = "--jobs trading --workers 1 --dispatchers 1 {instant(job_loss: 100)}"
-  expect replay_day(day, arguments) == CommandResult { stdout }
+  expect replay_day(day, arguments) == list_of(rows)
 }
 
 test "a dispatcher turns jobs away from the start of an outage until its end" with scenarios {
@@ -377,44 +371,38 @@ test "a dispatcher turns jobs away from the start of an outage until its end" wi
     crash 300ms dispatcher 1 200ms
     job 600ms 1 10ms
     """
-  stdout = """
-    job,dispatcher,arrival_us,work_us,wait_us,worker,placement,fate,counted
+  rows = """
     1,1,100000,200000,1,1,token,finished,in doubt
     2,1,200000,50000,,,,turned away,
     4,1,400000,50000,,,,turned away,
     5,1,500000,50000,1,1,blind,finished,finished
     7,1,600000,10000,1,1,token,finished,finished
-
     """
   arguments = "--jobs tokens --workers 1 --dispatchers 1 --lease 1h {instant()}"
-  expect replay_day(day, arguments) == CommandResult { stdout }
+  expect replay_day(day, arguments) == list_of(rows)
 }
 
 test "jobs arrive in order of time and then of line, and none at or after --duration"
     with scenarios {
   day = "job 1.5s 2 2s\r\njob\t1500ms\t1\t100ms\r\n  job  1s  1  750ms\r\n"
     + "job 2s 1 10ms\r\ncrash 2s worker 1 1s"
-  stdout = """
-    job,dispatcher,arrival_us,work_us,wait_us,worker,placement,fate,counted
+  rows = """
     3,1,1000000,750000,1,1,blind,finished,finished
     1,2,1500000,2000000,250001,1,blind,finished,finished
     2,1,1500000,100000,2250001,1,blind,finished,finished
-
     """
   arguments = "--jobs random --workers 1 --dispatchers 2 --duration 2s {instant()}"
-  expect replay_day(day, arguments) == CommandResult { stdout }
+  expect replay_day(day, arguments) == list_of(rows)
 }
 
 test "a drain waits for a dispatcher that's down with a job" with scenarios {
   day = "job 100ms 1 10ms\njob 500ms 2 10ms\ncrash 500001us dispatcher 2 3s\n"
-  stdout = """
-    job,dispatcher,arrival_us,work_us,wait_us,worker,placement,fate,counted
+  rows = """
     1,1,100000,10000,4,1,blind,finished,finished
     2,2,500000,10000,3000002,1,blind,finished,finished
-
     """
   arguments = "--jobs trading --workers 1 --dispatchers 2 {instant(token_loss: 100)}"
-  expect replay_day(day, arguments) == CommandResult { stdout }
+  expect replay_day(day, arguments) == list_of(rows)
 }
 
 test "a replay that's bad, has no jobs or can't be read gives only an error" with scenarios {
@@ -470,8 +458,7 @@ test "with --avoid, blind jobs keep away from a worker whose job is in doubt" wi
     job 207ms 1 10ms
     job 208ms 1 10ms
     """
-  stdout = """
-    job,dispatcher,arrival_us,work_us,wait_us,worker,placement,fate,counted
+  rows = """
     3,1,100000,10000,,,,lost,in doubt
     4,1,200000,10000,1,1,token,finished,finished
     5,1,201000,10000,9001,1,blind,finished,finished
@@ -482,10 +469,9 @@ test "with --avoid, blind jobs keep away from a worker whose job is in doubt" wi
     10,1,206000,10000,54001,1,blind,finished,finished
     11,1,207000,10000,63001,1,blind,finished,finished
     12,1,208000,10000,72001,1,blind,finished,finished
-
     """
   arguments = "--avoid 10s --jobs tokens --workers 2 {quick_doubts} {instant()}"
-  expect replay_day(day, arguments) == CommandResult { stdout }
+  expect replay_day(day, arguments) == list_of(rows)
 }
 
 test "under every policy, they all go to the one worker that's left" with scenarios {
@@ -550,15 +536,13 @@ test "a worker is sent jobs again exactly --avoid after the doubt" with scenario
     job 1150017us 1 10ms
     job 1150018us 1 10ms
     """
-  stdout = """
-    job,dispatcher,arrival_us,work_us,wait_us,worker,placement,fate,counted
+  rows = """
     4,1,100000,10000,,,,lost,in doubt
     5,1,1150017,10000,1,2,token,finished,finished
     6,1,1150018,10000,1,3,token,finished,finished
-
     """
   arguments = "--avoid 1s --jobs trading --workers 3 {quick_doubts} {instant()}"
-  expect replay_day(day, arguments) == CommandResult { stdout }
+  expect replay_day(day, arguments) == list_of(rows)
 }
 
 test "a second job's doubt starts --avoid again" with scenarios {
@@ -571,16 +555,14 @@ test "a second job's doubt starts --avoid again" with scenarios {
     job 1160ms 1 100ms
     job 1200ms 1 10ms
     """
-  stdout = """
-    job,dispatcher,arrival_us,work_us,wait_us,worker,placement,fate,counted
+  rows = """
     3,1,100000,10000,,,,lost,in doubt
     5,1,130000,10000,,,,lost,in doubt
     6,1,1160000,100000,1,1,token,finished,finished
     7,1,1200000,10000,1,2,token,finished,finished
-
     """
   arguments = "--avoid 1s --jobs tokens --workers 2 {quick_doubts} {instant()}"
-  expect replay_day(day, arguments) == CommandResult { stdout }
+  expect replay_day(day, arguments) == list_of(rows)
 }
 
 test "a dispatcher that avoids every worker places jobs as usual" with scenarios {
@@ -590,15 +572,13 @@ test "a dispatcher that avoids every worker places jobs as usual" with scenarios
     job 200ms 1 10ms
     job 205ms 1 10ms
     """
-  stdout = """
-    job,dispatcher,arrival_us,work_us,wait_us,worker,placement,fate,counted
+  rows = """
     2,1,100000,10000,,,,lost,in doubt
     3,1,200000,10000,1,1,token,finished,finished
     4,1,205000,10000,5001,1,blind,finished,finished
-
     """
   arguments = "--avoid 10s --jobs tokens --workers 1 {quick_doubts} {instant()}"
-  expect replay_day(day, arguments) == CommandResult { stdout }
+  expect replay_day(day, arguments) == list_of(rows)
 }
 
 test "a dispatcher's crash makes it forget whom it was avoiding" with scenarios {
@@ -611,14 +591,12 @@ test "a dispatcher's crash makes it forget whom it was avoiding" with scenarios 
     crash 420ms worker 2 10ms
     job 500ms 1 10ms
     """
-  stdout = """
-    job,dispatcher,arrival_us,work_us,wait_us,worker,placement,fate,counted
+  rows = """
     3,1,100000,10000,,,,lost,in doubt
     7,1,500000,10000,1,2,token,finished,finished
-
     """
   arguments = "--avoid 10s --jobs tokens --workers 2 {quick_doubts} {instant()}"
-  expect replay_day(day, arguments) == CommandResult { stdout }
+  expect replay_day(day, arguments) == list_of(rows)
 }
 
 test "a job that goes into doubt after a restart has its worker avoided" with scenarios {
@@ -635,8 +613,7 @@ test "a job that goes into doubt after a restart has its worker avoided" with sc
     job 206ms 1 10ms
     job 207ms 1 10ms
     """
-  stdout = """
-    job,dispatcher,arrival_us,work_us,wait_us,worker,placement,fate,counted
+  rows = """
     2,1,100000,20000,1,2,token,finished,in doubt
     4,1,200000,10000,1,1,blind,finished,finished
     5,1,201000,10000,9001,1,blind,finished,finished
@@ -646,10 +623,9 @@ test "a job that goes into doubt after a restart has its worker avoided" with sc
     9,1,205000,10000,45001,1,blind,finished,finished
     10,1,206000,10000,54001,1,blind,finished,finished
     11,1,207000,10000,63001,1,blind,finished,finished
-
     """
   arguments = "--avoid 10s --jobs tokens --workers 2 {quick_doubts} {instant()}"
-  expect replay_day(day, arguments) == CommandResult { stdout }
+  expect replay_day(day, arguments) == list_of(rows)
 }
 
 test "rather than go blindly, a job takes the token of a worker that's avoided" with scenarios {
@@ -661,16 +637,14 @@ test "rather than go blindly, a job takes the token of a worker that's avoided" 
     job 201ms 1 10ms
     job 202ms 1 10ms
     """
-  stdout = """
-    job,dispatcher,arrival_us,work_us,wait_us,worker,placement,fate,counted
+  rows = """
     3,1,100000,10000,,,,lost,in doubt
     4,1,200000,10000,1,1,token,finished,finished
     5,1,201000,10000,1,2,token,finished,finished
     6,1,202000,10000,8001,1,blind,finished,finished
-
     """
   arguments = "--avoid 10s --jobs tokens --workers 2 {quick_doubts} {instant()}"
-  expect replay_day(day, arguments) == CommandResult { stdout }
+  expect replay_day(day, arguments) == list_of(rows)
 }
 
 test "it does so even if that worker is still down, and is lost" with scenarios {
@@ -682,15 +656,13 @@ test "it does so even if that worker is still down, and is lost" with scenarios 
     job 200ms 1 1s
     job 300ms 1 10ms
     """
-  stdout = """
-    job,dispatcher,arrival_us,work_us,wait_us,worker,placement,fate,counted
+  rows = """
     4,1,100000,1000000,1,2,token,lost,in doubt
     5,1,200000,1000000,1,1,token,finished,finished
     6,1,300000,10000,,,,lost,in doubt
-
     """
   arguments = "--avoid 10s --jobs tokens --workers 2 {quick_doubts} {instant()}"
-  expect replay_day(day, arguments) == CommandResult { stdout }
+  expect replay_day(day, arguments) == list_of(rows)
 }
 
 test "worker K of N's first token lasts K/N of the lease, at each restart too" with scenarios {
@@ -707,17 +679,15 @@ test "worker K of N's first token lasts K/N of the lease, at each restart too" w
     crash 7s worker 1 1002ms
     job 8005ms 1 10ms
     """
-  stdout = """
-    job,dispatcher,arrival_us,work_us,wait_us,worker,placement,fate,counted
+  rows = """
     1,1,60000,7000,1,2,token,finished,finished
     2,1,65000,9000,1,3,token,finished,finished
     6,1,6000000,100000,1,2,token,finished,finished
     7,1,6015000,10000,1,1,token,finished,finished
     11,1,8005000,10000,1,3,token,finished,finished
-
     """
   arguments = "--jobs tokens --workers 3 --dispatchers 1 --lease 30ms {instant()}"
-  expect replay_day(day, arguments) == CommandResult { stdout }
+  expect replay_day(day, arguments) == list_of(rows)
 }
 
 test "a first token's share of the lease is rounded up" with scenarios {
@@ -763,22 +733,20 @@ test "a first token's share of the lease is rounded up" with scenarios {
 
 test "a drain waits out a long job and a long outage" with scenarios {
   day = "job 100ms 1 100ms\njob 110ms 1 48h\ncrash 150ms dispatcher 1 24h\n"
-  stdout = """
-    job,dispatcher,arrival_us,work_us,wait_us,worker,placement,fate,counted
+  rows = """
     1,1,100000,100000,1,166,token,finished,in doubt
     2,1,110000,172800000000,1,333,token,finished,finished
-
     """
   arguments =
     "--jobs tokens --workers 500 --dispatchers 1 --job-time 100ms --lease 30ms {instant()}"
-  expect replay_day(day, arguments) == CommandResult { stdout }
+  expect replay_day(day, arguments) == list_of(rows)
 }
 
 test "a drain waits out a long outage of a dispatcher that's holding a job" with scenarios {
   day = "job 100ms 1 10ms\ncrash 100001us dispatcher 1 1000h\n"
-  stdout = "{header}1,1,100000,10000,3600000000002,1,blind,finished,finished\n"
+  rows = "1,1,100000,10000,3600000000002,1,blind,finished,finished"
   arguments = "--jobs trading --workers 1 --dispatchers 2 --lease 1ms {instant(token_loss: 100)}"
-  expect replay_day(day, arguments) == CommandResult { stdout }
+  expect replay_day(day, arguments) == list_of(rows)
 }
 
 test "with idle workers too, a drain that would outlast the clock is an error" with scenarios {
@@ -809,14 +777,12 @@ test "a replay with Unix times is refused, by its earliest job's line" with scen
 
 test "one job within 365 days is enough" with scenarios {
   day = "job 1700000000s 1 100ms\njob 31535999s 1 100ms\n"
-  stdout = """
-    job,dispatcher,arrival_us,work_us,wait_us,worker,placement,fate,counted
+  rows = """
     2,1,31535999000000,100000,1,1,blind,finished,finished
     1,1,1700000000000000,100000,1,1,blind,finished,finished
-
     """
   arguments = "--jobs random --workers 1 --dispatchers 1 {instant()}"
-  expect replay_day(day, arguments) == CommandResult { stdout }
+  expect replay_day(day, arguments) == list_of(rows)
 }
 
 test "with --avoid, a lease under six latencies is refused" with scenarios {

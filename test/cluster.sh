@@ -11,6 +11,10 @@ check_jobs_add_up() {
     END { exit !(NR == 5 && left[1] == 0 && left[2] == 0 && left[3] == 0) }'
 }
 
+check_drain_is_settled() {
+  test "$({ row waiting; row running; } | tr -d ' \n')" = 000000
+}
+
 check_each_policy_improves() {
   row "$1" | awk '$1 > $2 && $2 > $3 { ok = 1 } END { exit !ok }'
 }
@@ -53,25 +57,26 @@ test "$(row "lost in a crash or on the way" | awk '{ print $1, $2 }')" = "1299 6
 # Most of a large cluster comes to be avoided, and the drain still ends.
 simulate --workers 20000 --dispatchers 1 --dispatcher-restarts 0 --duration 1s --job-loss 30 \
   --avoid 1h --drain
-test "$({ row waiting; row running; } | tr -d ' \n')" = 000000
+check_drain_is_settled
 
 # A drain waits out a year's downtime.
 timeout 60 "$PROGRAM" --downtime 1y --drain > report
 check_jobs_add_up
-test "$({ row waiting; row running; } | tr -d ' \n')" = 000000
+check_drain_is_settled
 
-# A report that can't be written is an error.
-code=0
-"$PROGRAM" --duration 1ms > /dev/full || code=$?
-test "$code" = 1
+# Runs the program with the other arguments, and checks that it exits with the first.
+check_exit_code() {
+  expected=$1
+  shift
+  code=0
+  "$PROGRAM" "$@" || code=$?
+  test "$code" = "$expected"
+}
 
-# So is help that can't be written, though with another code.
-code=0
-"$PROGRAM" --help > /dev/full || code=$?
-test "$code" = 101
+# A report or the help can't be written.
+check_exit_code 1 --duration 1ms > /dev/full
+check_exit_code 101 --help > /dev/full
 
-# So is a scenario that no machine has the memory for.
-code=0
-"$PROGRAM" --worker-restarts 10000000000000000 > report || code=$?
-test "$code" = 102
+# No machine has the memory for this scenario.
+check_exit_code 102 --worker-restarts 10000000000000000 > report
 test ! -s report
