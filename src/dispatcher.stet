@@ -474,6 +474,9 @@ fn Dispatcher.recover(edit self, now: Duration) -> List<Action> {
   var actions = @held.map(held => Action.wake_at(max(held.until, now)))
   for id in @follow_ups.hasten_all(now) { actions += @check(now, id) }
   @shelf = Shelf()
+
+  // The crash canceled the alarm's timer. If the alarm still counted as set, none would be set for
+  // a new avoidance, and a held job could sleep through its end.
   @alarm = 0s
   actions
 }

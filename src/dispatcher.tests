@@ -308,3 +308,17 @@ test "a restart forgets whom it avoided, and only new doubts count after it" {
   for id in [1, 2] { _ = dispatcher.handle(14s, :check(id)) }
   expect dispatcher.avoidances() == [(1, 114s)]
 }
+
+test "after a restart, a held job is woken as a new avoidance ends, though an alarm had been set" {
+  // Worker 2 is avoided until 16s, and the crash cancels the alarm for that.
+  var dispatcher =
+    avoiding_worker_2([token_of(1)], Config { ..wary, patience: 10s, avoid_time: 5s })
+  _ = dispatcher.react(12s, :arrive(job(2)))
+  expect dispatcher.react(12s, :arrive(job(3))) == [:wake_at(22s), :wake_at(16s)]
+  _ = dispatcher.react(13s, :boot)
+
+  // Job 2 goes into doubt, so worker 1 is avoided until 19s.
+  expect dispatcher.react(14s, :check(2)) == [:wake_at(19s)]
+  expect dispatcher.react(15s, :receive(:volunteer(token_of(1)))).is_empty()
+  expect dispatcher.react(19s, :wake) == [placement(3, token_of(1))]
+}
