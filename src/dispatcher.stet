@@ -6,6 +6,8 @@ import ./protocol { DispatcherId, Job, JobId, Message, ToDispatcher }
 import ./shelf { Shelf }
 import ./token { Token, WorkerId }
 
+pub type AvoidTime = Duration where it > 0s
+
 pub data Config {
   workers: Size,
   dispatchers: Size,
@@ -13,7 +15,8 @@ pub data Config {
   peers_to_ask: Size,        // for each job that finds no token
   traffic_window: Duration,  // how long a job counts as recent
   follow_up: Timing,
-  avoid_time: Duration = 0s,  // how long a worker is avoided once a job there goes into doubt
+  // How long a worker is avoided once a job there goes into doubt. With none, no worker ever is.
+  avoid_time: AvoidTime? = none,
 }
 
 pub type Event =
@@ -274,13 +277,14 @@ pub fn Dispatcher.handle(edit self, now: Duration, event: Event) -> List<Action>
   // restart ends that.
   claim every worker, end in @avoided_until() {
     (event is not :boot and (old self).avoided_until().get(worker) == end and now < end)
-      or (end == now + @config.avoid_time and @has_new_doubt(old self, event, worker))
+      or ((@config.avoid_time is some(time) and end == now + time)
+        and @has_new_doubt(old self, event, worker))
   }
 
   // Each such doubt starts the time again, and nothing else but a restart cuts it short.
   claim every worker: WorkerId {
-    if @config.avoid_time > 0s and @has_new_doubt(old self, event, worker) {
-      @avoided_until().get(worker) == now + @config.avoid_time
+    if @config.avoid_time is some(time) and @has_new_doubt(old self, event, worker) {
+      @avoided_until().get(worker) == now + time
     } else if (old self).avoided_until().get(worker) is some(end) and now < end {
       event is :boot or @avoided_until().get(worker) == end
     }
@@ -442,8 +446,8 @@ fn Dispatcher.check(edit self, now: Duration, id: JobId) -> List<Action> {
 }
 
 fn Dispatcher.doubt(edit self, now: Duration, id: JobId, worker: WorkerId) {
-  if @config.avoid_time > 0s and @ledger.open.get(id) != :in_doubt {
-    @shelf.avoid(worker, now + @config.avoid_time)
+  if @config.avoid_time is some(time) and @ledger.open.get(id) != :in_doubt {
+    @shelf.avoid(worker, now + time)
   }
 
   @ledger.doubt(id)

@@ -83,7 +83,7 @@ pub fn Scenario.dispatcher_config(self, policy: Policy) -> dispatcher.Config {
       first_inquiry: (@job_time + @answer_time()) * 5,
       answer_time: @answer_time(),
     },
-    avoid_time: @avoid else 0s,
+    avoid_time: @avoid,
   }
 }
 

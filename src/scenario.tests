@@ -41,7 +41,7 @@ test "only a trading dispatcher asks peers, and holds a job for one round trip" 
     == dispatcher.Config { ..trading, patience: 0s, peers_to_ask: 0 }
 }
 
-expect Scenario {}.dispatcher_config(:trading).avoid_time == 0s
+expect Scenario {}.dispatcher_config(:trading).avoid_time is none
 
 expect chosen.network_config()
   == network.Config { latency: 10ms, token_loss: 11, token_duplicates: 12, job_loss: 13 }
