@@ -1,5 +1,6 @@
 // The rules that a dispatcher follows. It's given an event and the time, and says what to do.
 import random { Rng }
+import ./avoidance { Avoidance }
 import ./follow_up { FollowUps, Timing }
 import ./ledger { Ledger }
 import ./protocol { DispatcherId, Job, JobId, Message, ToDispatcher }
@@ -40,13 +41,24 @@ pub type Dispatcher {
   pub readonly shelf: Shelf = Shelf(),
   pub readonly ledger: Ledger = Ledger(),
   pub readonly held: Deque<Held> = Deque(),
+  avoidance: Box<Avoidance>? = none,  // It takes no room until a worker is avoided.
   follow_ups: FollowUps,
   arrivals: Deque<Duration> = Deque(),  // when the recent jobs came
   alarm: Duration = 0s,  // when it last asked to be woken for the end of an avoidance
 }
+  // The tokens that are set aside are just those of the avoided workers.
+  claim every worker, _ in @shelf.tokens {
+    @shelf.prefers(worker) != (@avoidance is some(avoided) and avoided.has(worker))
+  }
 
 pub fn Dispatcher.new(id: DispatcherId, config: Config, rng: Rng) -> Dispatcher {
   Dispatcher { id, config, rng, follow_ups: FollowUps(config.follow_up) }
+}
+
+const nobody = Avoidance()
+
+pub fn Dispatcher.avoided(self) -> read Avoidance {
+  if @avoidance is some(avoided) { avoided } else { nobody }
 }
 
 pub spec fn Action.is_blind(self) -> Bool { self is :send(:to_worker(_, :assign(_, none))) }
@@ -123,11 +135,14 @@ pub spec fn spends_tokens_first(actions: [Action]) -> Bool {
 
 pub spec fn Dispatcher.held_jobs(self) -> [Job] { @held.items().map(held => held.job) }
 
-pub spec fn Dispatcher.avoided_until(self) -> read Map<WorkerId, Duration> {
-  @shelf.avoided().until
-}
+pub spec fn Dispatcher.avoided_until(self) -> read Map<WorkerId, Duration> { @avoided().until }
 
 pub spec fn Dispatcher.avoids_all(self) -> Bool { @avoided_until().size >= @config.workers }
+
+// Whether it holds an unexpired token from a worker that it isn't avoiding.
+pub spec fn Dispatcher.has_unavoided_token(self, now: Duration) -> Bool {
+  any worker, token in @shelf.tokens { token.expires > now and not @avoided().has(worker) }
+}
 
 // Whether this event has put a job at that worker in doubt.
 pub spec fn Dispatcher.has_new_doubt(
@@ -146,8 +161,8 @@ pub spec fn Dispatcher.has_new_doubt(
 // other worker's token is left.
 pub spec fn Dispatcher.keeps_away(self, now: Duration, actions: [Action]) -> Bool {
   @avoids_all() or every action in actions {
-    if action is :send(:to_worker(worker, :assign(_, token))) and @shelf.avoided().has(worker) {
-      token is not none and not @shelf.has_preferred(now)
+    if action is :send(:to_worker(worker, :assign(_, token))) and @avoided().has(worker) {
+      token is not none and not @has_unavoided_token(now)
     }
   }
 }
@@ -166,7 +181,7 @@ pub fn Dispatcher.handle(edit self, now: Duration, event: Event) -> List<Action>
   }
 
   // Nor is one kept waiting, unless it's to avoid the workers whose tokens are left.
-  claim if @shelf.has_preferred(now) or (@avoids_all() and @shelf.has_available(now)) {
+  claim if @has_unavoided_token(now) or (@avoids_all() and @shelf.has_available(now)) {
     @held.is_empty()
   }
 
@@ -299,7 +314,7 @@ pub fn Dispatcher.handle(edit self, now: Duration, event: Event) -> List<Action>
 
   @forget_old_arrivals(now)
   @shelf.drop_expired(now)
-  @shelf.end_avoidances(now)
+  @end_avoidances(now)
   actions: List<Action> = match event {
     :arrive(job) => {
       @ledger.accept(job.id)
@@ -348,7 +363,7 @@ fn Dispatcher.receive(edit self, now: Duration, message: ToDispatcher) -> List<A
       or result.any(action => action.lends(token))
   }
 
-  claim @shelf.avoids_same_as(old @shelf)
+  claim identical(@avoidance, old @avoidance)
   claim @ledger.accepted == old @ledger.accepted
   claim every id: JobId {
     @ledger.open.get(id) == match ((old @ledger.open).get(id), message) {
@@ -361,9 +376,9 @@ fn Dispatcher.receive(edit self, now: Duration, message: ToDispatcher) -> List<A
   claim if message is :refuse(_) { (old self).sees_to_next_job(now, result) }
 
   match message {
-    :volunteer(token) => @shelf.add(token)
+    :volunteer(token) => @shelve(token)
     :borrow(borrower, traffic) => return @lend(now, borrower, traffic)
-    :lend(tokens) => for token in tokens { @shelf.add(token) }
+    :lend(tokens) => for token in tokens { @shelve(token) }
     :refuse(job) => {
       @ledger.hear(job.id, :waiting)
       @follow_ups.stop(job.id)
@@ -376,6 +391,10 @@ fn Dispatcher.receive(edit self, now: Duration, message: ToDispatcher) -> List<A
   }
 
   []
+}
+
+fn Dispatcher.shelve(edit self, token: Token) {
+  @shelf.add(token, is_preferred: not @avoided().has(token.worker))
 }
 
 // Puts the job in line for a token, and asks peers for some if there's none here.
@@ -399,7 +418,7 @@ fn Dispatcher.hold(edit self, now: Duration, job: Job) -> List<Action> {
 
 // Whether there's a token that a job would take at once, and not only to keep from going blindly.
 fn Dispatcher.has_wanted_token(self, now: Duration) -> Bool {
-  avoids_all = @shelf.avoided().has_all(@config.workers)
+  avoids_all = @avoided().has_all(@config.workers)
   if avoids_all { @shelf.can_supply(now) } else { @shelf.can_supply_preferred(now) }
 }
 
@@ -447,10 +466,42 @@ fn Dispatcher.check(edit self, now: Duration, id: JobId) -> List<Action> {
 
 fn Dispatcher.doubt(edit self, now: Duration, id: JobId, worker: WorkerId) {
   if @config.avoid_time is some(time) and @ledger.open.get(id) != :in_doubt {
-    @shelf.avoid(worker, now + time)
+    @avoid(worker, now + time)
   }
 
   @ledger.doubt(id)
+}
+
+fn Dispatcher.avoid(edit self, worker: WorkerId, end: Duration) {
+  claim identical(@shelf.tokens, old @shelf.tokens) and @avoided_until().get(worker) == end
+  claim every other: WorkerId {
+    other == worker or @avoided_until().get(other) == (old self).avoided_until().get(other)
+  }
+
+  if @avoidance is none { @avoidance = Box.of(Avoidance()) }
+  edit avoided = @avoidance else panic("it has just been made")
+  avoided.start(worker, end)
+  @shelf.set_aside(worker)
+}
+
+fn Dispatcher.end_avoidances(edit self, now: Duration) {
+  claim identical(@shelf.tokens, old @shelf.tokens)
+  claim every worker, end in @avoided_until() {
+    now < end and (old self).avoided_until().get(worker) == end
+  }
+
+  claim every worker, end in (old self).avoided_until() {
+    end <= now or @avoided_until().get(worker) == end
+  }
+
+  edit avoided = @avoidance else return
+  spec before = avoided.until
+  while avoided.pop_ended(now) is some(worker) {
+    invariant every id, end in avoided.until { before.get(id) == end }
+    invariant every id, end in before { end <= now or avoided.until.get(id) == end }
+
+    @shelf.put_back(worker)
+  }
 }
 
 // When an avoidance ends, a held job may take that worker's token. One alarm at a time will do,
@@ -459,7 +510,7 @@ fn Dispatcher.set_alarm(edit self, now: Duration) -> List<Action> {
   claim every action in result { action is :wake_at(_) }
 
   if @held.is_empty() or now < @alarm { return [] }
-  @alarm = @shelf.avoided().next_end() else return []
+  @alarm = @avoided().next_end() else return []
   [:wake_at(@alarm)]
 }
 
@@ -478,6 +529,7 @@ fn Dispatcher.recover(edit self, now: Duration) -> List<Action> {
   var actions = @held.map(held => Action.wake_at(max(held.until, now)))
   for id in @follow_ups.hasten_all(now) { actions += @check(now, id) }
   @shelf = Shelf()
+  @avoidance = none
 
   // The crash canceled the alarm's timer. If the alarm still counted as set, none would be set for
   // a new avoidance, and a held job could sleep through its end.
@@ -503,7 +555,7 @@ fn Dispatcher.place_held_jobs(edit self, now: Duration) -> List<Action> {
   claim placed_jobs(result) + @held_jobs() == (old self).held_jobs()
   claim every held in @held.items() { (old @held).items().has(held) }
   claim if (old self).has_wanted_token(now) and (old @held).size == 1 { @held.is_empty() }
-  claim @shelf.avoids_same_as(old @shelf)
+  claim identical(@avoidance, old @avoidance)
   claim if @held.first() is some(head) { now < head.until }
   claim every action in result {
     if action.spent() is some(token) {
@@ -538,7 +590,7 @@ fn Dispatcher.place_held_jobs(edit self, now: Duration) -> List<Action> {
 
     // Even an avoided worker's token comes before a blind placement.
     token = @shelf.pop_preferred(now) else @shelf.pop_freshest(now)
-    worker = token?.worker else @shelf.avoided().pick(@config.workers, edit @rng)
+    worker = token?.worker else @avoided().pick(@config.workers, edit @rng)
     actions.push(:send(:to_worker(worker, :assign(job, token))))
     actions.push(:check_at(@follow_ups.start(now, job.id, worker), job.id))
     @held.pop_front()

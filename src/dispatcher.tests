@@ -222,7 +222,7 @@ fn avoiding_worker_2(tokens: [Token], settings: Config = wary) -> Dispatcher {
 }
 
 fn Dispatcher.avoidances(self) -> List<(WorkerId, Duration)> {
-  @shelf.avoided().until.map((worker, end) => (worker, end)).sorted()
+  @avoided().until.map((worker, end) => (worker, end)).sorted()
 }
 
 test "an avoided worker's token is passed over for exactly the time, whatever news comes" {

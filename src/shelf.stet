@@ -1,48 +1,49 @@
-// The tokens that one dispatcher holds: at most one for each worker. Those of the workers that it
-// avoids are set aside, so that a search for a preferred token needn't step over them.
+// The tokens that one dispatcher holds: at most one for each worker. Each is either preferred or
+// set aside. The two kinds are indexed apart, so that a search for a preferred token needn't step
+// over the others.
 import sorted { SortedMap }
-import ./avoidance { Avoidance }
 import ./token { Token, WorkerId }
 
 type ByExpiry = SortedMap<(Duration, WorkerId), ()>
-data Aside { workers: Avoidance, by_expiry: ByExpiry }
 
 pub type Shelf {
   pub readonly tokens: Map<WorkerId, Token>,
   preferred: ByExpiry,
-  aside: Box<Aside>? = none,  // It takes no room until a worker is avoided.
+  aside: Box<ByExpiry>? = none,  // It takes no room until a token is set aside.
 }
   claim @preferred.is_valid()
-  claim if @aside is some(aside) { aside.by_expiry.is_valid() }
+  claim if @aside is some(aside) { aside.is_valid() }
   claim every worker, token in @tokens {
     token.worker == worker
-      and if @aside is some(aside) and aside.workers.has(worker) {
-        aside.by_expiry.has((token.expires, worker))
-      } else {
-        @preferred.has((token.expires, worker))
-      }
+      and @preferred.has((token.expires, worker))
+        != (@aside is some(aside) and aside.has((token.expires, worker)))
   }
   claim every entry in @preferred.entries() {
-    (@tokens.get(entry.key.1) is some(token) and token.expires == entry.key.0)
-      and not (@aside is some(aside) and aside.workers.has(entry.key.1))
+    @tokens.get(entry.key.1) is some(token) and token.expires == entry.key.0
   }
   claim if @aside is some(aside) {
-    every entry in aside.by_expiry.entries() {
-      (@tokens.get(entry.key.1) is some(token) and token.expires == entry.key.0)
-        and aside.workers.has(entry.key.1)
+    every entry in aside.entries() {
+      @tokens.get(entry.key.1) is some(token) and token.expires == entry.key.0
     }
   }
 
 pub fn Shelf.new() -> Shelf { Shelf { tokens: Map(), preferred: SortedMap.new() } }
 
-const nobody = Avoidance()
-
-pub fn Shelf.avoided(self) -> read Avoidance {
-  if @aside is some(aside) { aside.workers } else { nobody }
+// Whether this worker's token is here, and isn't set aside.
+pub spec fn Shelf.prefers(self, worker: WorkerId) -> Bool {
+  @tokens.get(worker) is some(token) and @preferred.has((token.expires, worker))
 }
 
-pub spec fn Shelf.avoids_same_as(self, other: Shelf) -> Bool {
-  identical(@avoided(), other.avoided())
+// Whether each token here is of the same kind as it is on the other shelf.
+pub spec fn Shelf.prefers_same_as(self, other: Shelf) -> Bool {
+  every worker, _ in @tokens { @prefers(worker) == other.prefers(worker) }
+}
+
+// Whether every other worker has the same token on both shelves, and of the same kind.
+pub spec fn Shelf.differs_only_at(self, worker: WorkerId, other: Shelf) -> Bool {
+  every id: WorkerId {
+    id == worker or (@tokens.get(id) == other.tokens.get(id) and @prefers(id) == other.prefers(id))
+  }
 }
 
 // Whether any token here hasn't expired. Only its worker knows if it has been voided since.
@@ -50,9 +51,9 @@ pub spec fn Shelf.has_available(self, now: Duration) -> Bool {
   any _, token in @tokens { token.expires > now }
 }
 
-// Whether any of those is from a worker that isn't avoided.
+// Whether any of those is preferred.
 pub spec fn Shelf.has_preferred(self, now: Duration) -> Bool {
-  any worker, token in @tokens { token.expires > now and not @avoided().has(worker) }
+  any worker, token in @tokens { token.expires > now and @prefers(worker) }
 }
 
 pub spec fn Shelf.covers(self, token: Token) -> Bool {
@@ -62,7 +63,7 @@ pub spec fn Shelf.covers(self, token: Token) -> Bool {
 pub fn Shelf.can_supply(self, now: Duration) -> Bool {
   claim result == @has_available(now)
 
-  @can_supply_preferred(now) or (@aside is some(aside) and has_unexpired(aside.by_expiry, now))
+  @can_supply_preferred(now) or (@aside is some(aside) and has_unexpired(aside, now))
 }
 
 pub fn Shelf.can_supply_preferred(self, now: Duration) -> Bool {
@@ -76,8 +77,9 @@ fn has_unexpired(index: ByExpiry, now: Duration) -> Bool {
 }
 
 // Of two tokens from one worker, the newer stays, whichever came first.
-pub fn Shelf.add(edit self, token: Token) {
-  claim @avoids_same_as(old self)
+pub fn Shelf.add(edit self, token: Token, is_preferred: Bool = true) {
+  proved require not @tokens.has(token.worker) or @prefers(token.worker) == is_preferred
+  claim @prefers(token.worker) == is_preferred
   claim if (old @tokens).get(token.worker) is some(held)
       and not token.number.is_newer_than(held.number) {
     @tokens.get(token.worker) == held
@@ -85,16 +87,9 @@ pub fn Shelf.add(edit self, token: Token) {
     @tokens.get(token.worker) == token
   }
 
-  claim every other: WorkerId {
-    other == token.worker or @tokens.get(other) == (old @tokens).get(other)
-  }
+  claim @differs_only_at(token.worker, old self)
 
-  edit index = if edit @aside is some(aside) and aside.workers.has(token.worker) {
-    aside.by_expiry
-  } else {
-    @preferred
-  }
-
+  edit index = if is_preferred { @preferred } else { made_if_missing(edit @aside) }
   if @tokens.get(token.worker) is some(held) {
     if not token.number.is_newer_than(held.number) { return }
     _ = index.remove((held.expires, held.worker))
@@ -104,40 +99,27 @@ pub fn Shelf.add(edit self, token: Token) {
   _ = index.put((token.expires, token.worker), ())
 }
 
-// Sets the worker's token aside, and any that come later, until `end`.
-pub fn Shelf.avoid(edit self, worker: WorkerId, end: Duration) {
-  claim identical(@tokens, old @tokens) and @avoided().until.get(worker) == end
-  claim every other: WorkerId {
-    other == worker or @avoided().until.get(other) == (old self).avoided().until.get(other)
-  }
+// Sets this worker's token aside, if it's here.
+pub fn Shelf.set_aside(edit self, worker: WorkerId) {
+  claim identical(@tokens, old @tokens) and not @prefers(worker)
+  claim @differs_only_at(worker, old self)
 
-  if @aside is none {
-    @aside = Box.of(Aside { workers: Avoidance(), by_expiry: SortedMap.new() })
-  }
-
-  edit aside = @aside else panic("it has just been made")
-  aside.workers.start(worker, end)
-  if @tokens.get(worker) is some(token) { move(token, edit @preferred, edit aside.by_expiry) }
+  token = @tokens.get(worker) else return
+  move(token, edit @preferred, edit made_if_missing(edit @aside))
 }
 
-pub fn Shelf.end_avoidances(edit self, now: Duration) {
-  claim identical(@tokens, old @tokens)
-  claim every worker, end in @avoided().until {
-    now < end and (old self).avoided().until.get(worker) == end
-  }
+// Makes this worker's token preferred again, if it's here.
+pub fn Shelf.put_back(edit self, worker: WorkerId) {
+  claim identical(@tokens, old @tokens) and @prefers(worker) == @tokens.has(worker)
+  claim @differs_only_at(worker, old self)
 
-  claim every worker, end in (old self).avoided().until {
-    end <= now or @avoided().until.get(worker) == end
-  }
+  token = @tokens.get(worker) else return
+  if edit @aside is some(aside) { move(token, edit aside, edit @preferred) }
+}
 
-  edit aside = @aside else return
-  spec before = aside.workers.until
-  while aside.workers.pop_ended(now) is some(worker) {
-    invariant every id, end in aside.workers.until { before.get(id) == end }
-    invariant every id, end in before { end <= now or aside.workers.until.get(id) == end }
-
-    if @tokens.get(worker) is some(token) { move(token, edit aside.by_expiry, edit @preferred) }
-  }
+fn made_if_missing(edit index: Box<ByExpiry>?) -> edit ByExpiry {
+  if index is none { index = Box.of(SortedMap.new()) }
+  index else panic("it has just been made")
 }
 
 fn move(token: Token, edit source: ByExpiry, edit target: ByExpiry) {
@@ -147,7 +129,7 @@ fn move(token: Token, edit source: ByExpiry, edit target: ByExpiry) {
 
 // Removes the freshest token, which is the least likely to be void, unless it has expired.
 pub fn Shelf.pop_freshest(edit self, now: Duration) -> Token? {
-  claim @avoids_same_as(old self)
+  claim @prefers_same_as(old self)
   claim (result is not none) == (old self).has_available(now)
   claim if result is some(token) {
     token.expires > now
@@ -160,23 +142,23 @@ pub fn Shelf.pop_freshest(edit self, now: Duration) -> Token? {
   }
 
   if edit @aside is some(aside)
-      and aside.by_expiry.last()?.key is some(key)
+      and aside.last()?.key is some(key)
       and not (@preferred.last()?.key is some(rival) and rival > key) {
-    return pop_last(edit aside.by_expiry, edit @tokens, now)
+    return pop_last(edit aside, edit @tokens, now)
   }
 
   @pop_preferred(now)
 }
 
-// The same, but of the workers that aren't avoided.
+// The same, but of the preferred tokens.
 pub fn Shelf.pop_preferred(edit self, now: Duration) -> Token? {
-  claim @avoids_same_as(old self)
+  claim @prefers_same_as(old self)
   claim (result is not none) == (old self).has_preferred(now)
   claim if result is some(token) {
     token.expires > now
       and (old @tokens).get(token.worker) == token
       and not @tokens.has(token.worker)
-      and not @avoided().has(token.worker)
+      and (old self).prefers(token.worker)
   }
 
   claim every other: WorkerId {
@@ -194,31 +176,28 @@ fn pop_last(edit index: ByExpiry, edit tokens: Map<WorkerId, Token>, now: Durati
 }
 
 pub fn Shelf.drop_expired(edit self, now: Duration) {
-  claim @avoids_same_as(old self)
+  claim @prefers_same_as(old self)
   claim every worker, token in old @tokens { token.expires <= now or @tokens.get(worker) == token }
   claim every worker, token in @tokens {
     token.expires > now and (old @tokens).get(worker) == token
   }
 
-  while @preferred.first()?.key is some((expires, worker)) and expires <= now {
-    invariant every id, token in @tokens { (old @tokens).get(id) == token }
+  drop_expired_in(edit @preferred, edit @tokens, now)
+  if edit @aside is some(aside) { drop_expired_in(edit aside, edit @tokens, now) }
+}
 
-    _ = @preferred.remove((expires, worker))
-    _ = @tokens.swap_remove(worker)
-  }
+inline fn drop_expired_in(edit index: ByExpiry, edit tokens: Map<WorkerId, Token>, now: Duration) {
+  while index.first()?.key is some((expires, worker)) and expires <= now {
+    invariant every id, token in tokens { (old tokens).get(id) == token }
 
-  edit aside = @aside else return
-  while aside.by_expiry.first()?.key is some((expires, worker)) and expires <= now {
-    invariant every id, token in @tokens { (old @tokens).get(id) == token }
-
-    _ = aside.by_expiry.remove((expires, worker))
-    _ = @tokens.swap_remove(worker)
+    _ = index.remove((expires, worker))
+    _ = tokens.swap_remove(worker)
   }
 }
 
 // Removes half of the unexpired tokens, rounded up.
 pub fn Shelf.pop_half(edit self, now: Duration) -> List<Token> {
-  claim @avoids_same_as(old self)
+  claim @prefers_same_as(old self)
 
   // No token is both lent and kept, and no unexpired one goes missing.
   claim every token in result {

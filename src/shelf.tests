@@ -29,38 +29,39 @@ test "a token is no use from the moment that it expires" {
   expect shelf.pop_freshest(3s) is none
 }
 
-// Worker 0's token expires at 1s, worker 1's at 2s, and so on. The odd workers are avoided until
-// 500ms, from before their tokens come or from after.
-fn half_avoided() -> Shelf {
+// Worker 0's token expires at 1s, worker 1's at 2s, and so on. Worker 1's is set aside as it comes,
+// and worker 3's afterward.
+fn half_aside() -> Shelf {
   var shelf = Shelf()
-  shelf.avoid(1, 500ms)
-  for worker in 0..4 { shelf.add(token_of(worker, expires: 1s * (worker + 1))) }
-  shelf.avoid(3, 500ms)
+  for worker in 0..4 {
+    shelf.add(token_of(worker, expires: 1s * (worker + 1)), is_preferred: worker != 1)
+  }
+
+  shelf.set_aside(3)
   shelf
 }
 
-test "an avoided worker's token is kept, but isn't preferred" {
-  var shelf = half_avoided()
+test "a token that's set aside is kept, but isn't preferred" {
+  var shelf = half_aside()
   for worker in [2, 0] { expect shelf.pop_preferred(0s)?.worker == worker }
   expect shelf.pop_preferred(0s) is none and not shelf.can_supply_preferred(0s)
   expect shelf.can_supply(0s) and shelf.tokens.size == 2
 }
 
-test "it's preferred again once the avoidance has ended" {
-  var shelf = half_avoided()
-  shelf.end_avoidances(500ms - 1us)
-  expect shelf.pop_preferred(500ms - 1us)?.worker == 2
-  shelf.end_avoidances(500ms)
-  for worker in [3, 1, 0] { expect shelf.pop_preferred(500ms)?.worker == worker }
+test "it's preferred again once it's put back" {
+  var shelf = half_aside()
+  expect shelf.pop_preferred(0s)?.worker == 2
+  for worker in [1, 3] { shelf.put_back(worker) }
+  for worker in [3, 1, 0] { expect shelf.pop_preferred(0s)?.worker == worker }
 }
 
-test "avoiding a worker doesn't change which token is freshest, newest, expired or lent" {
-  var shelf = half_avoided()
-  shelf.add(token_of(1, serial: 2, expires: 5s))
+test "setting a token aside doesn't change which one is freshest, newest, expired or lent" {
+  var shelf = half_aside()
+  shelf.add(token_of(1, serial: 2, expires: 5s), is_preferred: false)
   expect shelf.pop_half(0s).map(token => token.worker) == [1, 3]
   expect shelf.pop_freshest(0s)?.worker == 2
 
-  shelf = half_avoided()
+  shelf = half_aside()
   expect shelf.pop_half(0s).map(token => token.worker) == [3, 2]
   shelf.drop_expired(2s)
   expect shelf.tokens.is_empty() and not shelf.can_supply(0s)
