@@ -36,7 +36,7 @@ pub fn Audit.pass_time(edit self, world: Simulation, pending: [Event], until: Du
 pub fn Audit.apply(edit self, edit world: Simulation, at: Duration, event: Event) {
   @pass_time(world, world.agenda.items() + [event], at)
   running = world.workers.map(node => node.running)
-  if event is :arrival(job) and world.is_up(:dispatcher(job.door)) { @accepted.add(job.id) }
+  if event is :arrival(job) and world.is_up(:dispatcher(job.dispatcher)) { @accepted.add(job.id) }
   if event is :delivery(:to_dispatcher(_, :volunteer(token))) { @tokens_seen.add(token) }
   if event is :worker_timer(id, :done(job))
       and world.is_up(:worker(id))

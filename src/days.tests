@@ -20,12 +20,13 @@ pub const tick = 250ms
 
 // A line of a replay.
 pub type Entry =
-  | job(at: Tick, door: Few, work: Few)
+  | job(at: Tick, dispatcher: Few, work: Few)
   | crash(at: Tick, is_worker: Bool, node: Few, extra_length: Few)
 
 fn Entry.line(self, setup: Scenario) -> Text {
   match self {
-    :job(at, door, work) => "job {tick * at} {door % setup.dispatchers + 1} {tick * work}"
+    :job(at, dispatcher, work) =>
+      "job {tick * at} {dispatcher % setup.dispatchers + 1} {tick * work}"
     :crash(at, is_worker, node, extra_length) => {
       (kind, count) = if is_worker {
         ("worker", setup.workers)

@@ -17,7 +17,7 @@ test "with no jobs, each worker issues one token for each lease" {
 test "a burst at a round time finds the tokens of an idle cluster" {
   // That's a whole number of the default 30ms leases.
   setup = Scenario { duration: 301ms, drain: true }
-  burst = List.filled_by(36, door => "job 300ms {door + 1} 100ms\n").join("").repeat(5)
+  burst = List.filled_by(36, dispatcher => "job 300ms {dispatcher + 1} 100ms\n").join("").repeat(5)
   outcome = run(setup, :tokens, replay_of(burst, setup))
   expect outcome.tally.blind_placements < 5 and mean_wait(outcome) < 2ms
 }

@@ -119,7 +119,7 @@ fn Model.apply(edit self, event: Event) {
     :arrival(job) => {
       if @arrivals.next_job() is some(next) { @pending.push((next.arrival, :arrival(next))) }
       @arrived.push(job)
-      if not @tell_dispatcher(job.door, :arrive(job)) { @turned_away.push(job) }
+      if not @tell_dispatcher(job.dispatcher, :arrive(job)) { @turned_away.push(job) }
     }
     :delivery(message) => {
       was_heard = match message {
@@ -345,7 +345,7 @@ fn Model.record(self, job: Job) -> Record {
   var fate: Fate = if start is none { :waiting } else { :running }
   if @finished.has(job) { fate = :finished }
   if @crashed_with.has(job) or @undelivered.any(message => message.job() == job) { fate = :lost }
-  status = @dispatchers[job.door].ledger.open.get(job.id)
+  status = @dispatchers[job.dispatcher].ledger.open.get(job.id)
   Record { job, fate, start, counted: Verdict.from_name(status?.name else "finished") }
 }
 

@@ -54,8 +54,14 @@ test "a replay lists each job that's in time once, in order" (storm: Storm, entr
   for now in 0..(setup.duration / tick) {
     for id, entry in entries {
       if entry is :job(at, number, work) and at == now {
-        job = Job { id, door: number % setup.dispatchers, arrival: tick * at, work: tick * work }
-        expected.push((job, is_down(entries, setup, :dispatcher(job.door), now)))
+        job = Job {
+          id,
+          dispatcher: number % setup.dispatchers,
+          arrival: tick * at,
+          work: tick * work,
+        }
+
+        expected.push((job, is_down(entries, setup, :dispatcher(job.dispatcher), now)))
       }
     }
   }

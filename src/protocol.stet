@@ -10,7 +10,7 @@ pub type Node = worker(WorkerId) | dispatcher(DispatcherId)
 
 pub data Job {
   id: JobId,
-  door: DispatcherId,  // the dispatcher that it arrives at, which answers for it
+  dispatcher: DispatcherId,  // the one that it arrives at, which answers for it
   arrival: Duration,
   work: Duration,  // how long it takes to run, which no node looks at
 }

@@ -19,8 +19,8 @@ pub table Problem | message: LogLine {
   malformed       | "expected `job AT DISPATCHER WORK` or `crash AT worker|dispatcher N LENGTH`"
   bad_time        | "expected a time in whole microseconds that isn't negative, such as 250ms"
   empty_outage    | "an outage must be longer than zero"
-  no_such_worker  | "expected a worker from 1 to --workers"
-  no_such_door    | "expected a dispatcher from 1 to --dispatchers"
+  bad_worker      | "expected a worker from 1 to --workers"
+  bad_dispatcher  | "expected a dispatcher from 1 to --dispatchers"
   late_start      | "the earliest job must be under 365 days: times count from the start of the run"
 }
 
@@ -42,7 +42,7 @@ pub fn parse(contents: [u8], cluster: Cluster) -> Replay {
   // No file can name a node that isn't there, or make time run backward.
   claim if succeeds {
     every job in result.jobs {
-      cluster.has(:dispatcher(job.door)) and job.arrival >= 0s and job.work >= 0s
+      cluster.has(:dispatcher(job.dispatcher)) and job.arrival >= 0s and job.work >= 0s
     }
   }
 
@@ -114,18 +114,18 @@ fn parse_line(line: [u8], index: Size, cluster: Cluster) -> Line {
   words = line.split_in(blanks).filter(word => not word.is_empty())
   if words.is_empty() or words[0].starts_with("#") { return :skipped }
   match words {
-    ["job", at, door, work] => :job(Job {
+    ["job", at, dispatcher, work] => :job(Job {
       id: index,
       arrival: parse_time(at) else fail Problem.bad_time,
-      door: parse_node(door, cluster.dispatchers) else fail Problem.no_such_door,
+      dispatcher: parse_node(dispatcher, cluster.dispatchers) else fail Problem.bad_dispatcher,
       work: parse_time(work) else fail Problem.bad_time,
     })
     ["crash", at, kind, number, downtime] => {
       start = parse_time(at) else fail Problem.bad_time
       node: Node = match kind {
-        "worker" => :worker(parse_node(number, cluster.workers) else fail Problem.no_such_worker)
+        "worker" => :worker(parse_node(number, cluster.workers) else fail Problem.bad_worker)
         "dispatcher" =>
-          :dispatcher(parse_node(number, cluster.dispatchers) else fail Problem.no_such_door)
+          :dispatcher(parse_node(number, cluster.dispatchers) else fail Problem.bad_dispatcher)
         else => fail Problem.malformed
       }
 

@@ -9,9 +9,9 @@ fn rejection(text: Str) -> Invalid? {
 
 test "jobs are put in order of arrival, and ties stay in the file's order" {
   expect read("job 2s 1 5ms\n# job 0s 1 1s\n\njob 1s 2 0s\njob 1000ms 1 1us\n").jobs == [
-    Job { id: 3, door: 1, arrival: 1s, work: 0s },
-    Job { id: 4, door: 0, arrival: 1s, work: 1us },
-    Job { id: 0, door: 0, arrival: 2s, work: 5ms },
+    Job { id: 3, dispatcher: 1, arrival: 1s, work: 0s },
+    Job { id: 4, dispatcher: 0, arrival: 1s, work: 1us },
+    Job { id: 0, dispatcher: 0, arrival: 2s, work: 5ms },
   ]
 }
 
@@ -40,13 +40,13 @@ test "the first bad line is named, counting every line" {
     ("crash -1s worker 1 1s", :bad_time),
     ("crash 1s worker 1 -1s", :bad_time),
     ("crash 1s dispatcher 1 0s", :empty_outage),
-    ("job 1s 0 1s", :no_such_door),
-    ("job 1s 3 1s", :no_such_door),
-    ("job 1s 99999999999999999999 1s", :no_such_door),
-    ("crash 1s dispatcher 3 1s", :no_such_door),
-    ("crash 1s worker 0 1s", :no_such_worker),
-    ("crash 1s worker 4 1s", :no_such_worker),
-    ("crash 1s worker one 1s", :no_such_worker),
+    ("job 1s 0 1s", :bad_dispatcher),
+    ("job 1s 3 1s", :bad_dispatcher),
+    ("job 1s 99999999999999999999 1s", :bad_dispatcher),
+    ("crash 1s dispatcher 3 1s", :bad_dispatcher),
+    ("crash 1s worker 0 1s", :bad_worker),
+    ("crash 1s worker 4 1s", :bad_worker),
+    ("crash 1s worker one 1s", :bad_worker),
   )
   expect rejection("# Tuesday\r\njob 1s 2 10ms\n\n{line}\nnonsense\n") == :bad_line(4, problem)
 }

@@ -56,7 +56,7 @@ pub fn list_jobs(log: Journal) -> Text {
 
 fn csv_line(record: Record) -> Text {
   job = record.job
-  arrival = "{job.id + 1},{job.door + 1},{job.arrival.micros()},{job.work.micros()}"
+  arrival = "{job.id + 1},{job.dispatcher + 1},{job.arrival.micros()},{job.work.micros()}"
   start = record.start.map(at => "{at.wait.micros()},{at.worker + 1},{at.placement.name}") else ",,"
   ending = "{record.fate.name},{record.counted?.name else ""}".replace("_", " ")
   "{arrival},{start},{ending}\n"

@@ -70,7 +70,7 @@ test "each figure is in its own row" {
 }
 
 test "a job's line counts from 1, and leaves empty what doesn't apply" {
-  job = Job { id: 4, door: 1, arrival: 3s, work: 20ms }
+  job = Job { id: 4, dispatcher: 1, arrival: 3s, work: 20ms }
   start = Start { wait: 7us, worker: 8, placement: :token }
   expect csv_line(Record { job, start, fate: :lost, counted: :in_doubt })
     == "5,2,3000000,20000,7,9,token,lost,in doubt\n"

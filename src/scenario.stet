@@ -98,7 +98,7 @@ pub fn Scenario.network_config(self) -> network.Config {
 
 pub fn Scenario.traffic_config(self) -> traffic.Config {
   traffic.Config {
-    doors: @dispatchers,
+    dispatchers: @dispatchers,
     skew: @skew,
     jobs_per_second: @load / 100 * F64(@workers) / @job_time.float_seconds(),
     mean_work: @job_time,

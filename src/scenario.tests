@@ -48,4 +48,4 @@ expect chosen.network_config()
 
 // Eight workers can do four such jobs a second.
 expect chosen.traffic_config()
-  == traffic.Config { doors: 5, skew: 1.5, jobs_per_second: 3, mean_work: 2s }
+  == traffic.Config { dispatchers: 5, skew: 1.5, jobs_per_second: 3, mean_work: 2s }

@@ -74,7 +74,7 @@ pub fn Simulation.measure_idleness(edit self, end: Duration) -> Idleness {
 
 // Hands over the journal, if one was kept, with what the dispatchers now say of each job.
 pub fn Simulation.close_journal(edit self) -> Journal? {
-  if edit @journal is some(log) { log.close(job => verdict(@dispatchers[job.door], job)) }
+  if edit @journal is some(log) { log.close(job => verdict(@dispatchers[job.dispatcher], job)) }
   @journal.take()
 }
 
@@ -143,7 +143,7 @@ fn Simulation.schedule_arrival(edit self) {
 
 fn Simulation.admit(edit self, job: Job) {
   @schedule_arrival()
-  is_accepted = @is_up(:dispatcher(job.door))
+  is_accepted = @is_up(:dispatcher(job.dispatcher))
   if edit @journal is some(log) { log.arrive(job, is_accepted) }
   if not is_accepted {
     @tally.turned_away += 1
@@ -151,7 +151,7 @@ fn Simulation.admit(edit self, job: Job) {
   }
 
   @meter.accept(job)
-  @step_dispatcher(job.door, :arrive(job))
+  @step_dispatcher(job.dispatcher, :arrive(job))
 }
 
 fn Simulation.deliver(edit self, message: Message) {

@@ -40,11 +40,11 @@ test "both copies of a duplicated token arrive, so the second can be spent in va
   var world = Simulation(Scenario { ..still, workers: 1, token_duplicates: 100 }, :tokens)
   world.run_until(1us)
   (first_at, first) = world.next_event(1s) else panic("the token wasn't sent")
-  :delivery(:to_dispatcher(door, :volunteer(_))) = first else panic("expected a token")
+  :delivery(:to_dispatcher(dispatcher, :volunteer(_))) = first else panic("expected a token")
   world.apply(first_at, first)
-  world.apply(first_at, :arrival(Job { ..samples.job(0), door, arrival: first_at }))
+  world.apply(first_at, :arrival(Job { ..samples.job(0), dispatcher, arrival: first_at }))
   world.run_until(10ms)
-  world.apply(10ms, :arrival(Job { ..samples.job(1), door, arrival: 10ms }))
+  world.apply(10ms, :arrival(Job { ..samples.job(1), dispatcher, arrival: 10ms }))
   world.run_until(20ms)
   expect world.network_tally.tokens_issued == 1
     and world.tally.claims == 1

@@ -1,10 +1,10 @@
-// The jobs that come to the front doors: Poisson arrivals, with exponential running times.
+// The jobs that come to the dispatchers: Poisson arrivals, with exponential running times.
 import random { Rng }
 import ./protocol { Job, JobId }
 
 pub data Config {
-  doors: Size,
-  skew: F64,  // The kth door's share is in proportion to 1 / k^skew, as in Zipf's law.
+  dispatchers: Size,
+  skew: F64,  // The kth dispatcher's share is in proportion to 1 / k^skew, as in Zipf's law.
   jobs_per_second: F64,
   mean_work: Duration,
 }
@@ -22,8 +22,8 @@ pub type Traffic {
 
 pub fn Traffic.new(config: Config, rng: Rng) -> Traffic {
   var cumulative_shares = List<F64>(), total = 0.0
-  cumulative_shares.reserve(config.doors)
-  for rank in 1..=config.doors {
+  cumulative_shares.reserve(config.dispatchers)
+  for rank in 1..=config.dispatchers {
     total += F64(rank).pow(-config.skew)
     cumulative_shares.push(total)
   }
@@ -39,10 +39,10 @@ pub fn Traffic.next_job(edit self) -> Job? {
   work_seconds = @exponential() * @config.mean_work.float_seconds()
   work = Duration.from_float_seconds(work_seconds) else eternity
   draw = @rng.float()
-  door = @cumulative_shares.partition_point(share => share <= draw)
+  dispatcher = @cumulative_shares.partition_point(share => share <= draw)
   id = @next_id
   @next_id += 1
-  Job { id, door, arrival, work }
+  Job { id, dispatcher, arrival, work }
 }
 
 // Its mean is 1.

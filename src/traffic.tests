@@ -1,4 +1,4 @@
-const config = Config { doors: 3, skew: 0, jobs_per_second: 100, mean_work: 50ms }
+const config = Config { dispatchers: 3, skew: 0, jobs_per_second: 100, mean_work: 50ms }
 
 fn jobs(settings: Config) -> List<Job> {
   var traffic = Traffic(settings, random.new(1))
@@ -15,12 +15,12 @@ test "jobs come in order, at the given rate and with the given mean" {
   expect is_near(F64(seen.sum(job => job.work.micros())) / 50_000, 50_000)
 }
 
-test "skew sets each door's share" {
+test "skew sets each dispatcher's share" {
   (skew, elevenths) =
     each((0.0, [3.67, 3.67, 3.67]), (1.0, [6.0, 3.0, 2.0]), (1e9, [11.0, 0.0, 0.0]))
   seen = jobs(Config { ..config, skew })
-  for door, share in elevenths {
-    expect is_near(F64(seen.count(job => job.door == door)), 50_000 * share / 11)
+  for dispatcher, share in elevenths {
+    expect is_near(F64(seen.count(job => job.dispatcher == dispatcher)), 50_000 * share / 11)
   }
 }
 

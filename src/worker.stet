@@ -77,7 +77,7 @@ pub fn Worker.handle(edit self, now: Duration, event: Event) -> List<Action> {
         and result.has(:run(job))
         and @issuer.honored == old @issuer.honored + [token.number]
     } else {
-      result == [:send(:to_dispatcher(job.door, :refuse(job)))]
+      result == [:send(:to_dispatcher(job.dispatcher, :refuse(job)))]
         and @running == old @running
         and @queue.items() == (old @queue).items()
     }
@@ -156,12 +156,12 @@ pub fn Worker.handle(edit self, now: Duration, event: Event) -> List<Action> {
 
   claim every action in result {
     if action is :run(job) {
-      result.has(:send(:to_dispatcher(job.door, :report(job.id, :started))))
+      result.has(:send(:to_dispatcher(job.dispatcher, :report(job.id, :started))))
     }
   }
 
   claim if (old self).is_finished_by(event) and old @running is some(job) {
-    result.has(:send(:to_dispatcher(job.door, :report(job.id, :finished))))
+    result.has(:send(:to_dispatcher(job.dispatcher, :report(job.id, :finished))))
   }
 
   claim @id == old @id and @config == old @config
@@ -173,7 +173,7 @@ pub fn Worker.handle(edit self, now: Duration, event: Event) -> List<Action> {
   match event {
     :receive(:assign(job, some(token))) => {
       if token.worker == @id and @issuer.honor(token.number) { return @start(job) }
-      [:send(:to_dispatcher(job.door, :refuse(job)))]
+      [:send(:to_dispatcher(job.dispatcher, :refuse(job)))]
     }
     :receive(:assign(job, none)) => {
       if @running is none { return @start(job) }
@@ -246,5 +246,5 @@ fn Worker.answer(self, id: JobId, asker: DispatcherId) -> List<Action> {
 }
 
 fn report(job: Job, progress: Progress) -> Action {
-  :send(:to_dispatcher(job.door, :report(job.id, progress)))
+  :send(:to_dispatcher(job.dispatcher, :report(job.id, progress)))
 }
