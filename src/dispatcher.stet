@@ -12,9 +12,9 @@ pub type AvoidTime = Duration where it > 0s
 pub data Config {
   workers: Size,
   dispatchers: Size,
-  patience: Duration,        // how long a job is held for a token before it's placed blindly
-  peers_to_ask: Size,        // for each job that finds no token
-  traffic_window: Duration,  // how long a job counts as recent
+  patience: Duration,       // how long a job is held for a token before it's placed blindly
+  peers_to_ask: Size,       // for each job that finds no token
+  recent_window: Duration,  // how long a job counts as recent
   follow_up: Timing,
   // How long a worker is avoided once a job there goes into doubt. With none, no worker ever is.
   avoid_time: AvoidTime? = none,
@@ -43,7 +43,7 @@ pub type Dispatcher {
   pub readonly held: Deque<Held> = Deque(),
   avoidance: Box<Avoidance>? = none,  // It takes no room until a worker is avoided.
   follow_ups: FollowUps,
-  arrivals: Deque<Duration> = Deque(),  // when the recent jobs came
+  recent_arrivals: Deque<Duration> = Deque(),  // when the recent jobs came
   alarm: Duration = 0s,  // when it last asked to be woken for the end of an avoidance
 }
   // The tokens that are set aside are just those of the avoided workers.
@@ -318,7 +318,7 @@ pub fn Dispatcher.handle(edit self, now: Duration, event: Event) -> List<Action>
   actions: List<Action> = match event {
     :arrive(job) => {
       @ledger.accept(job.id)
-      @arrivals.push_back(now)
+      @recent_arrivals.push_back(now)
       @hold(now, job)
     }
     :receive(message) => @receive(now, message)
@@ -377,7 +377,7 @@ fn Dispatcher.receive(edit self, now: Duration, message: ToDispatcher) -> List<A
 
   match message {
     :volunteer(token) => @shelve(token)
-    :borrow(borrower, traffic) => return @lend(now, borrower, traffic)
+    :borrow(borrower, recent_jobs) => return @lend(now, borrower, recent_jobs)
     :lend(tokens) => for token in tokens { @shelve(token) }
     :refuse(job) => {
       @ledger.hear(job.id, :waiting)
@@ -410,7 +410,7 @@ fn Dispatcher.hold(edit self, now: Duration, job: Job) -> List<Action> {
 
   var actions: List<Action> = [:wake_at(until)]
   for peer in @pick_peers() {
-    actions.push(:send(:to_dispatcher(peer, :borrow(@id, @arrivals.size))))
+    actions.push(:send(:to_dispatcher(peer, :borrow(@id, @recent_arrivals.size))))
   }
 
   actions
@@ -437,16 +437,16 @@ fn Dispatcher.lend(
   edit self,
   now: Duration,
   borrower: DispatcherId,
-  traffic: Size,
+  recent_jobs: Size,
 ) -> List<Action> {
-  is_quieter = @arrivals.size < traffic
+  is_quieter = @recent_arrivals.size < recent_jobs
   if not is_quieter or not @shelf.can_supply(now) { return [] }
   [:send(:to_dispatcher(borrower, :lend(@shelf.pop_half(now))))]
 }
 
 fn Dispatcher.forget_old_arrivals(edit self, now: Duration) {
-  while @arrivals.first() is some(oldest) and oldest + @config.traffic_window <= now {
-    @arrivals.pop_front()
+  while @recent_arrivals.first() is some(oldest) and oldest + @config.recent_window <= now {
+    @recent_arrivals.pop_front()
   }
 }
 
@@ -525,7 +525,7 @@ fn Dispatcher.recover(edit self, now: Duration) -> List<Action> {
       or ((old @ledger.open).has(id) and @ledger.open.get(id) == :in_doubt)
   }
 
-  @arrivals.clear()
+  @recent_arrivals.clear()
   var actions = @held.map(held => Action.wake_at(max(held.until, now)))
   for id in @follow_ups.hasten_all(now) { actions += @check(now, id) }
   @shelf = Shelf()

@@ -7,7 +7,7 @@ const config = Config {
   dispatchers: 4,
   patience: 2s,
   peers_to_ask: 0,
-  traffic_window: 10s,
+  recent_window: 10s,
   follow_up: Timing { first_inquiry: 10s, answer_time: 1s },
 }
 
@@ -58,8 +58,8 @@ test "a refused job gets the next token, and is counted once" {
 
 fn requests_in(actions: [Action]) -> List<(DispatcherId, Size)> {
   actions.filter_map(action => {
-    :send(:to_dispatcher(peer, :borrow(0, traffic))) = action else return none
-    (peer, traffic)
+    :send(:to_dispatcher(peer, :borrow(0, recent_jobs))) = action else return none
+    (peer, recent_jobs)
   })
 }
 
@@ -88,7 +88,7 @@ test "a blind job is as likely to go to one worker as to another" {
   }
 }
 
-test "a refused job that finds no token is held and asked for afresh, but isn't new traffic" {
+test "a refused job that finds no token is held and asked for afresh, but isn't a new arrival" {
   var dispatcher = holding([token_of(5)], Config { ..config, peers_to_ask: 3 })
   _ = dispatcher.react(0s, :arrive(job(1)))
   actions = dispatcher.react(1s, :receive(:refuse(job(1))))
@@ -117,7 +117,7 @@ test "a quieter peer lends half of its tokens, down to the last" {
   expect lender.handle(1s, request).is_empty()
 }
 
-test "a peer that's just as busy lends nothing, until its traffic dies down" {
+test "a peer that's just as busy lends nothing, until its job is no longer recent" {
   var lender = holding([token_of(1), token_of(2)])
   _ = lender.handle(0s, :arrive(job(1)))
   request: Event = :receive(:borrow(2, 1))

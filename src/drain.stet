@@ -1,9 +1,9 @@
 // Lets a run go on past --duration, with no new jobs, until every job is settled.
+import ./clock { eternity }
 import ./protocol { DispatcherId }
 import ./replay { Outage, Replay }
 import ./scenario { Policy, Scenario }
 import ./simulation { Simulation }
-import ./traffic { eternity }
 
 // A drain would have to go on past the longest Duration.
 pub data OutOfTime {}

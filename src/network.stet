@@ -13,13 +13,14 @@ pub data Config {
 
 pub fn longest_delay(latency: Duration) -> Duration { latency + latency / 2 }
 
-pub type Fate = lost | once(delay: Duration) | twice(delay: Duration, second_delay: Duration)
+// Whether a message arrives, and how long each copy takes.
+pub type Trip = lost | once(delay: Duration) | twice(delay: Duration, second_delay: Duration)
 
 pub type Network { config: Config, rng: Rng }
 
 pub fn Network.new(config: Config, rng: Rng) -> Network { Network { config, rng } }
 
-pub fn Network.carry(edit self, message: Message) -> Fate {
+pub fn Network.carry(edit self, message: Message) -> Trip {
   // The protocol relies on this.
   claim if message.job() is not none { result is not :twice(_, _) }
 

@@ -23,7 +23,7 @@ pub type ToWorker =
 
 pub type ToDispatcher =
   | volunteer(Token)
-  | borrow(borrower: DispatcherId, traffic: Size)  // `traffic` is its count of recent jobs.
+  | borrow(borrower: DispatcherId, recent_jobs: Size)
   | lend(List<Token>)
   | refuse(Job)  // Its token was void.
   | report(JobId, Progress)

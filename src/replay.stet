@@ -1,8 +1,8 @@
 // A log of jobs and crashes, to be simulated in place of drawn ones.
 import cli
 import time
+import ./clock { eternity }
 import ./protocol { Job, Node }
-import ./traffic { eternity }
 
 pub data Outage { node: Node, start: Duration, length: Duration }
 

@@ -78,7 +78,7 @@ pub fn Scenario.dispatcher_config(self, policy: Policy) -> dispatcher.Config {
     dispatchers: @dispatchers,
     patience: if borrows { @answer_time() } else { 0s },
     peers_to_ask: if borrows { @peers } else { 0 },
-    traffic_window: @job_time,
+    recent_window: @job_time,
     follow_up: follow_up.Timing {
       first_inquiry: (@job_time + @answer_time()) * 5,
       answer_time: @answer_time(),

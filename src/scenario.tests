@@ -31,7 +31,7 @@ test "only a trading dispatcher asks peers, and holds a job for one round trip" 
     dispatchers: 5,
     patience: round_trip,
     peers_to_ask: 2,
-    traffic_window: 2s,
+    recent_window: 2s,
     follow_up: follow_up.Timing { first_inquiry: 10s + round_trip * 5, answer_time: round_trip },
     avoid_time: 9s,
   }

@@ -3,17 +3,17 @@ import ./samples { token_of }
 import ./setups { Storm, calm, still }
 
 test "no two dispatchers or seeds make the same random choices" {
-  var placements = Set<List<dispatcher.Action>>(), fates = Set<List<network.Fate>>()
+  var placements = Set<List<dispatcher.Action>>(), trips = Set<List<network.Trip>>()
   for seed in 1..=2 {
     var world = Simulation(Scenario { ..calm, seed }, :random)
-    fates.add(List.filled_by(9, _ => world.network.carry(:to_worker(0, :inquire(0, 0)))))
+    trips.add(List.filled_by(9, _ => world.network.carry(:to_worker(0, :inquire(0, 0)))))
     for edit node in world.dispatchers {
       actions = List.filled_by(9, id => node.handle(0s, :arrive(samples.job(id))))
       placements.add(actions.flat_map(part => part))
     }
   }
 
-  expect placements.size == 2 * 6 and fates.size == 2
+  expect placements.size == 2 * 6 and trips.size == 2
 }
 
 // What reaches a node

@@ -1,5 +1,6 @@
 // The jobs that come to the dispatchers: Poisson arrivals, with exponential running times.
 import random { Rng }
+import ./clock { eternity }
 import ./protocol { Job, JobId }
 
 pub data Config {
@@ -8,9 +9,6 @@ pub data Config {
   jobs_per_second: F64,
   mean_work: Duration,
 }
-
-// The longest Duration, which no run outlasts.
-pub const eternity = Duration.from_seconds(Int.max_value())
 
 pub type Traffic {
   config: Config,
