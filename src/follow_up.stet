@@ -34,7 +34,8 @@ pub fn FollowUps.hear(edit self, id: JobId) {
   if sent.phase == :asked { sent.phase = :answered }
 }
 
-// Returns none if no check is due, so timers never have to be canceled.
+// Returns none if no check is due, so a timer that's left from a job that has finished or been
+// refused does no harm. A crash cancels every timer, which `hasten_all` makes up for.
 pub fn FollowUps.check(edit self, now: Duration, id: JobId) -> Check? {
   edit sent = @jobs.get(id) else return none
   if now < sent.due { return none }

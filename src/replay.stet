@@ -9,8 +9,10 @@ pub data Outage { node: Node, start: Duration, length: Duration }
 pub fn Outage.end(self) -> Duration { @start + @length }
 
 pub type Replay {
-  pub readonly jobs: List<Job>,        // in order of arrival, each with its line's index as its id
-  pub readonly outages: List<Outage>,  // in an order that doesn't depend on the file's
+  // These are in order of arrival, each with its line's index as its id.
+  pub readonly jobs: List<Job>,
+  // These are in order of node, and one node's are in the file's order.
+  pub readonly outages: List<Outage>,
 }
 
 pub data Cluster { workers: Size, dispatchers: Size }
@@ -77,6 +79,11 @@ pub fn parse(contents: [u8], cluster: Cluster) -> Replay {
   if jobs.is_empty() { fail Invalid.no_jobs }
   jobs.sort_by_int(job => job.arrival.micros())
   if jobs[0].arrival >= too_late_to_start { fail Invalid.bad_line(jobs[0].id + 1, :late_start) }
+
+  // Nodes that crash or recover in the same microsecond do so in this list's order, which can
+  // change how chance falls. Sorting keeps the order of the file's lines out of that. One node's
+  // outages need no order, since two of its crashes in a tie are the same event, as are two
+  // recoveries.
   outages.sort_by(outage => match outage.node {
     :worker(id) => (0, id)
     :dispatcher(id) => (1, id)
