@@ -582,6 +582,14 @@ test "a lease is accepted from five latencies up, or from six with --avoid" with
   if lease < shortest { expect_error(ended, 2, "--lease") } else { expect ended.exit_code == 0 }
 }
 
+test "without --avoid, a lease as long as the clock is accepted at any latency" with scenarios {
+  options = "--duration 1us --latency 10000y --lease"
+  end_of_clock = 1 << 60
+  expect command("{options} {end_of_clock}us").exit_code == 0
+  expect_error(command("{options} {end_of_clock - 1}us"), 2, "5 times")
+  expect_error(command("{options} {end_of_clock}us --avoid 1s"), 2, "6 times")
+}
+
 test "with --avoid, a lease under six latencies is refused" with scenarios {
   day = """
     crash 0s worker 1 105ms

@@ -1,5 +1,6 @@
 // What to simulate, and how that sets up each part.
 import cli
+import ./clock { eternity }
 import ./dispatcher
 import ./follow_up
 import ./network { Percent }
@@ -43,12 +44,20 @@ pub data Scenario {
   drain: Bool = false,   // go on past --duration, until no job is waiting or running
   jobs: Policy? = none,  // list this policy's jobs as CSV, in place of the report
 }
-  // A job is held for a round trip before it takes an avoided worker's token. If that try lasted a
-  // whole lease, each one could reach the worker just as the token was replaced.
-  where avoid is none or not (lease is some(length) and length / 6 < latency),
+  // A borrowed token has to get back to its worker within the lease, unless that's as long as the
+  // clock. With --avoid, a job is first held for a round trip. If that try lasted a whole lease,
+  // each one could reach the worker just as the token was replaced.
+  where avoid is none or lasts_latencies(lease, 6, latency),
     "with --avoid, --lease must be at least 6 times --latency, or jobs are refused over and over",
-    (lease else latency * 5) >= latency * 5,
+    lease == eternity or lasts_latencies(lease, 5, latency),
     "--lease must be at least 5 times --latency, or tokens are void before they can be used"
+
+// Whether the lease lasts at least `count` latencies. The default one is always taken to. This
+// divides because a product would be clamped to `eternity`, and could then seem to fit.
+fn lasts_latencies(lease: Span?, count: Int, latency: Span) -> Bool {
+  length = lease else return true
+  length / count >= latency
+}
 
 pub Scenario is cli.Cli {
   load as "--load PERCENT",
