@@ -394,6 +394,11 @@ fn Dispatcher.receive(edit self, now: Duration, message: ToDispatcher) -> List<A
 }
 
 fn Dispatcher.shelve(edit self, token: Token) {
+  claim @shelf.covers(token)
+  claim every other: Token {
+    if (old @shelf).covers(other) { @shelf.covers(other) }
+  }
+
   @shelf.add(token, is_preferred: not @avoided().has(token.worker))
 }
 

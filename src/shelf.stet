@@ -11,21 +11,20 @@ pub type Shelf {
   preferred: ByExpiry,
   aside: Box<ByExpiry>? = none,  // It takes no room until a token is set aside.
 }
-  claim @preferred.is_valid()
-  claim if @aside is some(aside) { aside.is_valid() }
+  claim is_index_into(@preferred, @tokens)
+  claim if @aside is some(aside) { is_index_into(aside, @tokens) }
   claim every worker, token in @tokens {
     token.worker == worker
       and @preferred.has((token.expires, worker))
         != (@aside is some(aside) and aside.has((token.expires, worker)))
   }
-  claim every entry in @preferred.entries() {
-    @tokens.get(entry.key.1) is some(token) and token.expires == entry.key.0
+
+// Whether each of its entries is for one of these tokens.
+spec fn is_index_into(index: ByExpiry, tokens: Map<WorkerId, Token>) -> Bool {
+  index.is_valid() and every entry in index.entries() {
+    tokens.get(entry.key.1) is some(token) and token.expires == entry.key.0
   }
-  claim if @aside is some(aside) {
-    every entry in aside.entries() {
-      @tokens.get(entry.key.1) is some(token) and token.expires == entry.key.0
-    }
-  }
+}
 
 pub fn Shelf.new() -> Shelf { Shelf { tokens: Map(), preferred: SortedMap.new() } }
 
@@ -187,8 +186,28 @@ pub fn Shelf.drop_expired(edit self, now: Duration) {
 }
 
 inline fn drop_expired_in(edit index: ByExpiry, edit tokens: Map<WorkerId, Token>, now: Duration) {
+  proved require is_index_into(index, tokens)
+  claim is_index_into(index, tokens)
+  claim every id, token in tokens {
+    (old tokens).get(id) == token
+      and index.has((token.expires, id)) == (old index).has((token.expires, id))
+      and (token.expires > now or not index.has((token.expires, id)))
+  }
+
+  claim every id, token in old tokens {
+    tokens.get(id) == token or (token.expires <= now and (old index).has((token.expires, id)))
+  }
+
   while index.first()?.key is some((expires, worker)) and expires <= now {
-    invariant every id, token in tokens { (old tokens).get(id) == token }
+    invariant is_index_into(index, tokens)
+    invariant every id, token in tokens {
+      (old tokens).get(id) == token
+        and index.has((token.expires, id)) == (old index).has((token.expires, id))
+    }
+
+    invariant every id, token in old tokens {
+      tokens.get(id) == token or (token.expires <= now and (old index).has((token.expires, id)))
+    }
 
     _ = index.remove((expires, worker))
     _ = tokens.swap_remove(worker)
