@@ -16,8 +16,8 @@ None.
 10. No token lasts longer than a lease, and an idle worker replaces its token as it expires, for as long as any job could use it. In a drain it stops just after that, so the running time doesn't grow with tokens that no job could use. Stopping changes only how chance falls after `--duration`.
 
 ## Other rules
-- A worker runs one job at a time, in order of arrival, and leaves each token with a random dispatcher.
-- A blind job voids its worker's token, which the holder finds out only by being refused. A worker hands back a job that comes with a void token, even if it is idle, and the dispatcher places it again.
+- A worker runs one job at a time, in order of arrival.
+- A dispatcher finds out that a token is void only when its job is refused, which happens even if the worker is idle.
 - A dispatcher spends its freshest token first, on the job that it has held longest. Of two that expire together, it takes the higher-numbered worker's.
 - A job that finds no token is held for one round trip while random peers are asked, if there are any to ask. A refused job starts that over.
 - A peer lends half of its tokens, rounded up, if it has accepted fewer jobs than the borrower within the last mean job time, counting only those since it last restarted. Any other peer lends nothing, even if it has tokens to spare. Loans aren't repaid.
@@ -25,13 +25,11 @@ None.
 - Any news settles a doubt. The job can then go into doubt again, which starts `--avoid`'s TIME again. One that was in doubt before a restart, and stays so, doesn't start it.
 - A job in doubt is never tried again, since it might then run twice. Workers forget finished jobs, so one that finished unheard stays in doubt, and is asked after for good.
 - A worker's crash loses its jobs. A dispatcher's crash loses its tokens, but not its records or the jobs that it holds.
-- A dispatcher that is down accepts no jobs and hears no news. Drawn crashes of one node that overlap make one longer outage.
+- A dispatcher that is down hears no news. Drawn crashes of one node that overlap make one longer outage.
 - Drawn arrivals are Poisson, and their job times are exponential. Both are rounded to the microsecond, so `--job-time 1us` brings 4% less work than `--load` asks for. From 5us up, the gap is under 0.2%.
 - A run starts with every worker idle, with no warm-up.
 - In a replay, crashes come first within their microsecond, and then recoveries. So a job that would finish just as its worker crashes is lost, and a worker that crashes at 0s first boots when it comes back.
 - A replay's times can't be negative or finer than a microsecond, and an outage's LENGTH can't be zero. A comment needs a line of its own.
 - A line at or after `--duration` is still checked, and still counts toward the default `--job-time`. A crash line counts toward the default `--duration`.
 - A job that waited in a worker's queue is listed as `blind`, even if an earlier try with a token was refused.
-- A refused job counts as one more placement each time that it's sent again.
-- Tokens are counted one by one, each time that they're lent or lost. One that reaches a dispatcher that is down is "lost on the way", and so is each copy of a duplicate.
 - The exit code is 2 for a bad option or a bad replay, and 102 if the scenario doesn't fit in memory. It is 1 if the replay can't be read, or if a report or a list can't be written. If `--help` can't be written, it is 101.

@@ -2,6 +2,8 @@
 # Runs the built program at a real size, and checks its report as a reader would.
 set -e
 
+readme=$(dirname "$0")/../README.md
+
 # Prints the row's three figures, without units or commas.
 row() { sed -n "s/^  $1  *//p" report | tr -d ',ms%'; }
 
@@ -19,6 +21,8 @@ check_each_policy_improves() {
   row "$1" | awk '$1 > $2 && $2 > $3 { ok = 1 } END { exit !ok }'
 }
 
+check_readme_says() { tr '\n' ' ' < "$readme" | grep -F "$1" > /dev/null; }
+
 simulate() {
   "$PROGRAM" "$@" > report
   cat report
@@ -33,26 +37,28 @@ check_each_policy_improves "unused while jobs waited"
 { row accepted; row "queued while a worker was idle"; } |
   awk '{ jobs[NR] = $3 } END { exit !(NR == 2 && jobs[2] * 20 < jobs[1]) }'
 
-# README.md shows how this report begins.
-sed -n '/^    500 workers/,/^    .*turned away/s/^\(    \)\{0,1\}//p' "$(dirname "$0")/../README.md" > shown
-test -s shown
-head -n "$(wc -l < shown)" report | diff shown -
+# README.md shows this report.
+sed -n '/^    500 workers/,/^      messages/s/^\(    \)\{0,1\}//p' "$readme" | diff - report
 
 # README.md says how far a longer lease moves the mean waits of tokens and trading.
 means() { row mean | awk '{ printf "%.0fms %.0fms", $2, $3 }'; }
 set -- $(means)
 simulate --lease 1s
 set -- "$@" $(means)
-tr '\n' ' ' < "$(dirname "$0")/../README.md" |
-  grep -F "\`trading\`'s mean wait from $2 to $4, and \`tokens\`' from $1 to $3" > /dev/null
+check_readme_says "\`trading\`'s mean wait from $2 to $4, and \`tokens\`' from $1 to $3"
 
 # Full shelves, and then one long queue.
 simulate --workers 50000 --dispatchers 2 --duration 50ms
 simulate --workers 1 --load 100000 --duration 5s
 
-# README.md gives these losses.
+# README.md says how far --avoid cuts the losses of random and tokens.
+losses() { awk '/^  lost in a crash/ { print $(NF - 2), $(NF - 1) }' report; }
+simulate --downtime 30s
+set -- $(losses)
 simulate --downtime 30s --avoid 10s
-test "$(row "lost in a crash or on the way" | awk '{ print $1, $2 }')" = "1299 621"
+set -- "$@" $(losses)
+test "$3 $4" = "1,299 621"
+check_readme_says "\`random\` loses from $1 to $3, and those that \`tokens\` loses from $2 to $4"
 
 # Most of a large cluster comes to be avoided, and the drain still ends.
 simulate --workers 20000 --dispatchers 1 --dispatcher-restarts 0 --duration 1s --job-loss 30 \

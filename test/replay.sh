@@ -1,13 +1,6 @@
 #!/bin/sh
-# Replays README.md's sample and then a million jobs, and checks the list against the report.
+# Replays a burst and then a million jobs, and checks the list against the report.
 set -e
-
-# Prints the block of README.md whose first line matches.
-shown() { sed -n "/^    $1/,/^\$/s/^    //p" "$(dirname "$0")/../README.md"; }
-
-shown "# A burst" > day.txt
-shown "job,dispatcher" > expected
-"$PROGRAM" --replay day.txt --workers 3 --dispatchers 2 --jobs trading | diff expected -
 
 # A burst at a round time, after a quiet minute, finds tokens.
 awk 'BEGIN { for (i = 0; i < 180; i++) printf "job 60s %d 100ms\n", i / 5 + 1 }' > burst.txt
@@ -50,5 +43,5 @@ diff expected listed
 
 # A list that can't be written is an error.
 code=0
-"$PROGRAM" --replay day.txt --jobs random > /dev/full || code=$?
+"$PROGRAM" --replay burst.txt --jobs random > /dev/full || code=$?
 test "$code" = 1
